@@ -1,0 +1,19 @@
+# Notes
+
+## Open questions about the spec
+- **Whose orders are they?** The spec doesn't say. Here each waiter has three diners, and each diner
+  wants one of the other waiter's dishes made over. A dish that matches goes to that diner's waiter,
+  whoever made the swap, which is how a swap can be a gift.
+- **How does a duel end?** The spec doesn't say. Here the first to capture two dishes wins. Two
+  careful waiters can block each other for a very long time, so the kitchen closes after 20 rounds.
+- **Which menus does the computer print?** Here it prints each menu along the chain that it chose,
+  and not the thousands that it looked at and rejected.
+
+## Rules that must always hold
+1. A swap is allowed just when both results are in the vocabulary, judged by the listed sounds, and
+   the other rules here allow it. A swap that's refused changes nothing and costs no turn.
+2. A swap exchanges two openings and nothing else. No opening or ending is ever added or lost.
+3. No earlier table ever comes back.
+4. The computer plays by my rules and with my words, and always moves when it can.
+5. A dish is captured just when it matches its order, and nobody can take it back.
+6. Every duel ends, and whoever has captured more dishes wins it.
