@@ -1,0 +1,31 @@
+// Helpers that let tests set a table and play on it in words.
+import ./game { Game, Menu, Swap, word_count }
+import ./vocabulary { Word }
+
+pub fn word(spelling: Str) -> Word {
+  vocabulary.find(spelling) else panic("not in the vocabulary")
+}
+
+pub fn menu_of(dishes: Str) -> Menu {
+  words = dishes.replace(",", "").words().map(spelling => word(spelling))
+  expect words.size == word_count
+  var menu = [words[0]; word_count]
+  for place, each_word in words { menu[place] = each_word }
+  menu
+}
+
+// The first three are the player's to serve, and the rest are the rival's.
+pub const sample_orders = "hot cake, cold pie, red bean, fried rice, sweet ham, pink duck"
+
+pub fn table_of(dishes: Str) -> Game {
+  Game.start(menu_of(sample_orders), menu_of(dishes)) else panic("not a fair table")
+}
+
+pub fn swap_of(duel: Game, first: Str, second: Str) -> Swap {
+  Swap {
+    first: duel.menu.find(word(first)) else panic("not on the table"),
+    second: duel.menu.find(word(second)) else panic("not on the table"),
+  }
+}
+
+pub fn play(edit duel: Game, first: Str, second: Str) { duel.play(swap_of(duel, first, second)) }
