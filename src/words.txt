@@ -33,7 +33,7 @@
 -erry    b:berry ch:cherry f:ferry m:merry p:perry sh:sherry t:terry v:very w:wherry
 -ice     d:dice l:lice m:mice n:nice pr:price r:rice sl:slice sp:spice spl:splice thr:thrice tr:trice tw:twice v:vice
 -ick     br:brick ch:chick fl:flick h:hick k:kick kl:click kr:crick kw:quick l:lick n:nick p:pick r:rick s:sick sl:slick st:stick t:tick th:thick tr:trick w:wick
--ickle   f:fickle n:nickel p:picklele s:sickle t:tickle tr:trickle
+-ickle   f:fickle n:nickel p:pickle pr:prickle s:sickle t:tickle tr:trickle
 -ide     b:bide br:bride ch:chide d:dyed dr:dried fr:fried g:guide gl:glide h:hide kr:cried l:lied p:pied pl:plied pr:pride r:ride s:side sh:shied sl:slide sn:snide sp:spied str:stride t:tide tr:tried v:vied w:wide
 -ig      b:big br:brig d:dig f:fig g:gig j:jig p:pig pr:prig r:rig spr:sprig sw:swig tr:trig tw:twig w:wig z:zig
 -illed   b:billed ch:chilled dr:drilled f:filled fr:frilled g:guild gr:grilled k:killed m:milled shr:shrilled sk:skilled sp:spilled st:stilled sw:swilled t:tilled thr:thrilled tr:trilled w:willed
