@@ -102,6 +102,13 @@ pub fn Game.play(edit self, swap: Swap) {
   @menu = next
 }
 
+// Returns the duel as it would be after a swap that's known to be allowed.
+pub fn Game.after(self, swap: Swap) -> Game {
+  var next = copy self
+  next.play(swap) catch _ { panic("the swap isn't allowed") }
+  next
+}
+
 pub fn Game.legal_swaps(self) -> List<Swap> { all_swaps().filter(swap => @refusal(swap) is none) }
 
 // Returns none while there's still a swap to make.

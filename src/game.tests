@@ -77,8 +77,7 @@ test "the kitchen closes after twenty rounds" {
   for _ in 0..40 {
     expect duel.outcome() is none
     quiet = duel.legal_swaps().first_where(swap => {
-      var next = copy duel
-      next.play(swap) catch _ { panic("a legal swap was refused") }
+      next = duel.after(swap)
       next.score(:player) + next.score(:rival) == 0
     })
 

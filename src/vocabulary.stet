@@ -37,6 +37,8 @@ fn number_of(edit sounds: List<Text>, sound: Str) -> u8 {
   u8(sounds.size - 1)
 }
 
+pub fn all_words() -> List<Word> { vocabulary.spellings.keys() }
+
 pub fn find(spelling: Str) -> Word? {
   for word, listed in vocabulary.spellings {
     if listed == spelling { return word }

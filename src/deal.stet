@@ -1,0 +1,81 @@
+// Sets a table by taking the diners' orders, and spoonerizing them until nothing is right.
+import random
+import ./game { Game, Menu, all_swaps, plate_count, swapped, word_count }
+import ./vocabulary { Word }
+
+// An order is one style and one food.
+const styles = listed_words("""
+  baked black blue boiled braised brewed broiled brown charred chilled chopped cold creamed dipped
+  dried dry fried glazed green grilled hot lean light mashed pink plain prime rare raw red roast
+  runny smashed smoked sour stale steamed stewed stuffed sweet thick whipped white
+  """)
+
+const foods = listed_words("""
+  batter bean beer beet berry bread brie bun butter cake cheese cherry chip chop clam cod corn crab
+  crepe date dip dough duck fig goose grape hake ham hare hash honey jam jelly juice kale lamb leek
+  lime meat mousse noodle nut peach pear peas pickle pie plum quail rice roll skate slaw snack snail
+  sole soup sprout steak stew stock strudel tart tea toast trout veal wine wing wrap yam
+  """)
+
+// Some orders can hardly be scrambled, so after this many swaps the diners order again.
+const max_scrambling_swaps = 60
+
+// A table with fewer opening moves than this is too cramped to be fun.
+const min_opening_swaps = 12
+
+fn listed_words(spellings: Str) -> List<Word> {
+  spellings.words().map(spelling => vocabulary.find(spelling) else panic("not in the vocabulary"))
+}
+
+// The same seed always gives the same table.
+pub fn deal(seed: Int) -> Game {
+  var rng = random.new(seed)
+  loop {
+    orders = take_orders(edit rng)
+    var menu = orders
+    for _ in 0..max_scrambling_swaps {
+      menu = rng.choice(spoonerisms(menu)) else break
+      duel = Game.start(orders, menu) else panic("scrambling made an unlisted word")
+      if is_good_start(duel) { return duel }
+    }
+  }
+}
+
+// No two words share an ending. So a dish can only ever match its own order, and no word can be on
+// the table twice, which lets a player name one by its spelling.
+fn take_orders(edit rng: random.Rng) -> Menu {
+  var words = List<Word>()
+  for _ in 0..plate_count {
+    words.push(pick_new_ending(edit rng, styles, words))
+    words.push(pick_new_ending(edit rng, foods, words))
+  }
+
+  var orders = [words[0]; word_count]
+  for place, word in words { orders[place] = word }
+  orders
+}
+
+fn pick_new_ending(edit rng: random.Rng, choices: [Word], taken: [Word]) -> Word {
+  fresh = choices.filter(choice => taken.all(word => word.ending != choice.ending))
+  rng.choice(fresh) else panic("there are more endings than places")
+}
+
+// Returns the menus of listed words that are one swap away.
+fn spoonerisms(menu: Menu) -> List<Menu> {
+  all_swaps()
+    .map(swap => swapped(menu, swap))
+    .filter(next => next != menu and next.all(word => word.is_listed()))
+}
+
+// Every word is wrong, there's plenty to do, and the first swap can't capture anything.
+fn is_good_start(duel: Game) -> Bool {
+  for place, word in duel.menu {
+    if word == duel.orders[place] { return false }
+  }
+
+  swaps = duel.legal_swaps()
+  swaps.size >= min_opening_swaps and swaps.all(swap => {
+    next = duel.after(swap)
+    next.score(:player) == 0 and next.score(:rival) == 0
+  })
+}
