@@ -62,15 +62,15 @@ fn pick_new_ending(edit rng: random.Rng, choices: [Word], taken: [Word]) -> Word
 
 // Returns the menus of listed words that are one swap away.
 fn spoonerisms(menu: Menu) -> List<Menu> {
-  all_swaps()
+  all_swaps
     .map(swap => swapped(menu, swap))
     .filter(next => next != menu and next.all(word => word.is_listed()))
 }
 
 // Every word is wrong, there's plenty to do, and the first swap can't capture anything.
 fn is_good_start(duel: Game) -> Bool {
-  for place, word in duel.menu {
-    if word == duel.orders[place] { return false }
+  for place in 0..word_count {
+    if duel.is_right(place) { return false }
   }
 
   swaps = duel.legal_swaps()

@@ -48,8 +48,10 @@ pub fn swapped(menu: Menu, swap: Swap) -> Menu {
   next
 }
 
-// Returns every pair of places once, whether or not the rules allow that swap.
-pub fn all_swaps() -> List<Swap> {
+// Every pair of places once, whether or not the rules allow that swap.
+pub const all_swaps = pairs_of_places()
+
+fn pairs_of_places() -> List<Swap> {
   var swaps = List<Swap>()
   for first in 0..word_count {
     for second in first + 1..word_count { swaps.push(Swap { first, second }) }
@@ -62,8 +64,10 @@ pub fn Game.to_move(self) -> Waiter {
   if @earlier.size % 2 == 0 { :player } else { :rival }
 }
 
+pub fn Game.is_right(self, place: Place) -> Bool { @menu[place] == @orders[place] }
+
 pub fn Game.is_served(self, plate: Plate) -> Bool {
-  @menu[2 * plate] == @orders[2 * plate] and @menu[2 * plate + 1] == @orders[2 * plate + 1]
+  @is_right(2 * plate) and @is_right(2 * plate + 1)
 }
 
 pub fn Game.score(self, waiter: Waiter) -> Int {
@@ -109,11 +113,11 @@ pub fn Game.after(self, swap: Swap) -> Game {
   next
 }
 
-pub fn Game.legal_swaps(self) -> List<Swap> { all_swaps().filter(swap => @refusal(swap) is none) }
+pub fn Game.legal_swaps(self) -> List<Swap> { all_swaps.filter(swap => @refusal(swap) is none) }
 
 // Returns none while there's still a swap to make.
 pub fn Game.outcome(self) -> Outcome? {
-  if not @legal_swaps().is_empty() { return none }
+  if all_swaps.any(swap => @refusal(swap) is none) { return none }
   lead = @score(:player) - @score(:rival)
   if lead > 0 { :won(:player) } else if lead < 0 { :won(:rival) } else { :drawn }
 }

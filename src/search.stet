@@ -1,0 +1,67 @@
+// The computer's thinking: an alpha-beta search through chains of swaps, in which each waiter in
+// turn makes the swap that suits them best. It finds and makes swaps only through the game's rules.
+import ./game { Game, Outcome, Swap, Waiter, plate_count, server_of }
+
+// How many swaps to look ahead, counting both waiters'.
+pub type Depth = Int where 0 <= it <= 2 * game.max_rounds
+
+// `value` is how good the chain's last table is for the waiter who makes its first swap.
+type Chain { swaps: List<Swap>, value: Int }
+
+// A dish with one word right is worth a little, and a win is worth more than any dishes.
+const half_dish_value = 10
+const dish_value = 100
+const win_value = 10_000
+const beyond_any_value = 2 * win_value
+
+// Returns the chain that best play leads to. It's shorter than `depth` only if it ends the duel.
+pub fn best_chain(duel: Game, depth: Depth) -> List<Swap> {
+  search(duel, depth, -beyond_any_value, beyond_any_value).swaps
+}
+
+// The waiter to move can already get `floor` elsewhere, and the other can hold them to `ceiling`.
+// So the value is exact between those two, and only a bound outside them.
+fn search(duel: Game, depth: Depth, floor: Int, ceiling: Int) -> Chain {
+  waiter = duel.to_move()
+  if duel.outcome() is some(outcome) {
+    return Chain { swaps: [], value: final_value(outcome, waiter, depth) }
+  }
+
+  if depth == 0 { return Chain { swaps: [], value: standing(duel, waiter) } }
+
+  // Trying the most promising swaps first lets the search skip more of the rest.
+  swaps = duel.legal_swaps().sorted_by(swap => -standing(duel.after(swap), waiter))
+  var best = Chain { swaps: [], value: -beyond_any_value }
+  for swap in swaps {
+    reply = search(duel.after(swap), depth - 1, -ceiling, -max(floor, best.value))
+    if best.swaps.is_empty() or -reply.value > best.value {
+      best = Chain { swaps: [swap] + reply.swaps, value: -reply.value }
+    }
+
+    if best.value >= ceiling { break }
+  }
+
+  best
+}
+
+// A win is better the sooner it comes, and a loss the later.
+fn final_value(outcome: Outcome, waiter: Waiter, depth_left: Depth) -> Int {
+  :won(winner) = outcome else return 0
+  if winner == waiter { win_value + depth_left } else { -win_value - depth_left }
+}
+
+// Estimates how far ahead this waiter is in a duel that isn't over.
+fn standing(duel: Game, waiter: Waiter) -> Int {
+  var lead = 0
+  for plate in 0..plate_count {
+    value = plate_value(duel, plate)
+    lead += if server_of(plate) == waiter { value } else { -value }
+  }
+
+  lead
+}
+
+fn plate_value(duel: Game, plate: game.Plate) -> Int {
+  if duel.is_served(plate) { return dish_value }
+  if duel.is_right(2 * plate) or duel.is_right(2 * plate + 1) { half_dish_value } else { 0 }
+}
