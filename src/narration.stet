@@ -1,0 +1,152 @@
+// Everything that's said about a duel. Each function returns whole lines.
+import unicode
+import ./game { Game, Menu, Outcome, Plate, Refusal, Swap, Waiter, plate_count, server_of }
+
+const grumbles: List<Text> = [
+  "A diner peers at the DISH and asks for the manager.",
+  "\"Is the DISH fresh?\" whispers someone at the back.",
+  "The chef denies ever having cooked the DISH.",
+  "A critic gives the DISH two stars, out of fear.",
+  "The sommelier has nothing that goes with DISH.",
+  "The cat sniffs the DISH and leaves.",
+  "\"DISH! Just like Mother used to make,\" sobs a regular.",
+  "The health inspector writes down \"DISH\" and underlines it.",
+  "Somebody chalks up DISH as the special of the day.",
+]
+
+table name_of(waiter: Waiter) -> Str {
+  :player => "you"
+  :rival  => "Gaston"
+}
+
+fn dish(menu: Menu, plate: Plate) -> Text {
+  "{menu[2 * plate].spelling()} {menu[2 * plate + 1].spelling()}"
+}
+
+fn dish_sounds(menu: Menu, plate: Plate) -> Text {
+  "({menu[2 * plate].sounds()} {menu[2 * plate + 1].sounds()})"
+}
+
+fn plates_in_play(duel: Game) -> List<Plate> {
+  var plates = List<Plate>()
+  for plate in 0..plate_count {
+    if not duel.is_served(plate) { plates.push(plate) }
+  }
+
+  plates
+}
+
+fn captured_by(duel: Game, swap: Swap) -> List<Plate> {
+  next = duel.after(swap)
+  plates_in_play(duel).filter(plate => next.is_served(plate))
+}
+
+fn score(duel: Game) -> Text { "you {duel.score(:player)}, Gaston {duel.score(:rival)}" }
+
+// Shows each dish that's in play beside the order that it could become.
+pub fn trays(duel: Game) -> Text {
+  var rows = List<List<Text>>()
+  rows.push(["GASTON'S DISHES", "", "", "YOUR DINERS WANT", ""])
+  rows.extend(tray_rows(duel, :player))
+  rows.push(["YOUR DISHES", "", "", "HIS DINERS WANT", ""])
+  rows.extend(tray_rows(duel, :rival))
+  round = duel.earlier.size / 2 + 1
+  "Round {round} of {game.max_rounds}. Served: {score(duel)}.\n{unicode.format_table(rows, [])}"
+}
+
+fn tray_rows(duel: Game, server: Waiter) -> List<List<Text>> {
+  plates_in_play(duel).filter(plate => server_of(plate) == server).map(plate => [
+    "  {dish(duel.menu, plate)}",
+    dish_sounds(duel.menu, plate),
+    "->",
+    dish(duel.orders, plate),
+    dish_sounds(duel.orders, plate),
+  ])
+}
+
+// The functions below take an allowed swap, and the duel as it is before that swap.
+
+// Such as "cot hake -> hot cake".
+fn spoonerism(duel: Game, swap: Swap) -> Text {
+  next = duel.after(swap)
+  before = "{duel.menu[swap.first].spelling()} {duel.menu[swap.second].spelling()}"
+  "{before} -> {next.menu[swap.first].spelling()} {next.menu[swap.second].spelling()}"
+}
+
+fn menu_after(duel: Game, swap: Swap) -> Text {
+  next = duel.after(swap)
+  plates_in_play(duel).map(plate => dish(next.menu, plate)).join(", ")
+}
+
+// Tells of a swap that's being made, the menu that it leaves, and any captures.
+pub fn move(duel: Game, swap: Swap) -> Text {
+  mover = duel.to_move()
+  who = if mover == :player { "You swap" } else { "Gaston swaps" }
+  var text = "{who} {spoonerism(duel, swap)}.\n  Menu: {menu_after(duel, swap)}\n"
+  captured = captured_by(duel, swap)
+  for plate in captured {
+    text.add("  {capture(mover, server_of(plate))} the {dish(duel.orders, plate)}!\n")
+  }
+
+  if captured.is_empty() and mover == :rival { text.add("  {grumble(duel, swap)}\n") }
+  text
+}
+
+table capture(mover: Waiter, server: Waiter) -> Str {
+  :player | :player => "You capture and serve"
+  :rival  | :rival  => "Gaston captures and serves"
+  :player | :rival  => "A gift! Gaston smirks, and serves"
+  :rival  | :player => "A gift! Gaston winces as you serve"
+}
+
+fn grumble(duel: Game, swap: Swap) -> Text {
+  remark = grumbles[duel.earlier.size / 2 % grumbles.size]
+  remark.replace("DISH", dish(duel.after(swap).menu, swap.second / 2))
+}
+
+// Lists a chain of swaps that hasn't been played, with the menu after each.
+pub fn chain(duel: Game, swaps: [Swap]) -> Text {
+  var imagined = copy duel, text = ""
+  for swap in swaps {
+    text.add("  {name_of(imagined.to_move())}: {annotated(imagined, swap)}\n")
+    text.add("    {menu_after(imagined, swap)}\n")
+    imagined = imagined.after(swap)
+  }
+
+  text
+}
+
+// Such as "cot hake -> hot cake (hot cake for you)".
+fn annotated(duel: Game, swap: Swap) -> Text {
+  captures = captured_by(duel, swap)
+    .map(plate => " ({dish(duel.orders, plate)} for {name_of(server_of(plate))})")
+  "{spoonerism(duel, swap)}{captures.join("")}"
+}
+
+pub fn refusal(duel: Game, reason: Refusal) -> Text {
+  match reason {
+    :duel_over => "The duel is over.\n"
+    :already_served(place) => "The {dish(duel.menu, place / 2)} has been served, and is gone.\n"
+    :same_opening => "Those open with the same sound, so the table wouldn't change.\n"
+    :not_a_word(word) => "That would make \"{word.sounds()}\", which isn't in the vocabulary.\n"
+    :repeats_table => "That would repeat an earlier table.\n"
+  }
+}
+
+pub fn ending(duel: Game, outcome: Outcome) -> Text {
+  why = if duel.has_enough_served() {
+    "Service is over"
+  } else if duel.is_closing_time() {
+    "The kitchen is closing"
+  } else {
+    "No swap is left"
+  }
+
+  verdict = match outcome {
+    :won(:player) => "You win! Gaston hangs up his apron. \"A blushing crow,\" he mutters."
+    :won(:rival) => "Gaston wins. \"Let me sew you to your sheet,\" he purrs."
+    :drawn => "It's a draw. You hake shands, and split the tips."
+  }
+
+  "{why}. Served: {score(duel)}.\n{verdict}\n"
+}

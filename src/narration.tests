@@ -1,0 +1,65 @@
+import ./tables { play, swap_of, table_of, word }
+
+fn sample() -> Game {
+  table_of("cot hake, bold pie, red keen, ride dice, sweet ram, pink buck")
+}
+
+test "the trays show each dish in play, its sounds and its order" {
+  var duel = sample()
+  play(edit duel, "cot", "hake")
+  play(edit duel, "pie", "ride")
+  expect trays(duel).lines() == [
+    "Round 2 of 20. Served: you 1, Gaston 0.",
+    "GASTON'S DISHES                     YOUR DINERS WANT",
+    "  bold rye       (b-old r-ye)   ->  cold pie          (k-old p-ye)",
+    "  red keen       (r-ed k-een)   ->  red bean          (r-ed b-een)",
+    "YOUR DISHES                         HIS DINERS WANT",
+    "  pied dice      (p-ide d-ice)  ->  fried rice        (fr-ide r-ice)",
+    "  sweet ram      (sw-eet r-am)  ->  sweet ham         (sw-eet h-am)",
+    "  pink buck      (p-ink b-uck)  ->  pink duck         (p-ink d-uck)",
+  ]
+}
+
+test "a swap is told with its menu and its capture" {
+  expect move(sample(), swap_of(sample(), "cot", "hake")).lines() == [
+    "You swap cot hake -> hot cake.",
+    "  Menu: hot cake, bold pie, red keen, ride dice, sweet ram, pink buck",
+    "  You capture and serve the hot cake!",
+  ]
+}
+
+test "a dish for the other waiter is told as a gift" {
+  expect move(sample(), swap_of(sample(), "hake", "ram")).lines().last()
+    == "  A gift! Gaston smirks, and serves the sweet ham!"
+}
+
+test "a diner remarks on the rival's new dish" {
+  var duel = sample()
+  play(edit duel, "cot", "hake")
+  expect move(duel, swap_of(duel, "pie", "ride")).lines() == [
+    "Gaston swaps pie ride -> rye pied.",
+    "  Menu: bold rye, red keen, pied dice, sweet ram, pink buck",
+    "  A diner peers at the pied dice and asks for the manager.",
+  ]
+}
+
+test "a chain has a menu for each swap" {
+  swaps = [swap_of(sample(), "cot", "hake"), swap_of(sample(), "pie", "ride")]
+  expect chain(sample(), swaps).lines() == [
+    "  you: cot hake -> hot cake (hot cake for you)",
+    "    hot cake, bold pie, red keen, ride dice, sweet ram, pink buck",
+    "  Gaston: pie ride -> rye pied",
+    "    bold rye, red keen, pied dice, sweet ram, pink buck",
+  ]
+}
+
+test "a refusal names the sounds that make no word" {
+  expect refusal(sample(), :not_a_word(word("buck").with_opening_of(word("hake"))))
+    == "That would make \"h-uck\", which isn't in the vocabulary.\n"
+}
+
+test "the ending says why the duel is over, and who won" {
+  stuck = table_of("rot rake, rolled rye, red queen, ride rice, sweet ham, rink ruck")
+  expect ending(stuck, :won(:rival))
+    .starts_with("No swap is left. Served: you 0, Gaston 1.\nGaston wins.")
+}
