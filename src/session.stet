@@ -1,0 +1,108 @@
+// One sitting at the table. It turns each line that the player types into lines to print.
+import printf
+import ./game { Game, Place, Swap }
+import ./narration
+import ./search
+
+pub table Level | depth: search.Depth {
+  trainee       | 1
+  waiter        | 3
+  maitre        | 5
+}
+
+type Command = swap(first: Text, second: Text) | show_table | help | quit | unknown
+
+pub type Session { duel: Game, level: Level, has_quit: Bool = false }
+
+const rules = """
+  Swap the opening sounds of any two words: "cot hake" makes "hot cake". Both
+  results must be in the vocabulary, and no earlier table may come back.
+  Make one of Gaston's dishes match your diner's order, and you capture it. He
+  is after yours, and gets a dish even if it's your swap that completes it.
+  The first to serve {game.dishes_to_win} wins, or whoever leads when swaps or rounds run out.
+  """
+
+const commands = """
+    WORD WORD    swap the openings of two words on the table
+    table        show the table again
+    help         show the rules and these commands
+    quit         leave
+  """
+
+const prompt = "Your swap? (two words, or help)\n"
+
+pub fn Session.new(take duel: Game, level: Level) -> Session { Session { duel, level } }
+
+pub fn Session.is_over(self) -> Bool { @has_quit or @duel.outcome() is not none }
+
+pub fn Session.greeting(self) -> Text { "{rules}\n{commands}\n\n{@status()}" }
+
+pub fn Session.respond(edit self, line: Str) -> Text {
+  match parse(line) {
+    :swap(first, second) => @play_round(first, second)
+    :show_table => @status()
+    :help => "{rules}\n{commands}\n{prompt}"
+    :quit => @quit()
+    :unknown => "Type two words from the table, or one of these:\n{commands}\n{prompt}"
+  }
+}
+
+pub fn Session.quit(edit self) -> Text {
+  @has_quit = true
+  "You hang up your apron. Nood gight!\n"
+}
+
+fn parse(line: Str) -> Command {
+  plain = line.lower_ascii().replace(",", " ")
+  match plain.words().list() {
+    [] | ["table"] => :show_table
+    ["help"] | ["?"] => :help
+    ["quit"] => :quit
+    ["swap", first, second] | [first, second] => :swap(first, second)
+    else => :unknown
+  }
+}
+
+fn Session.status(self) -> Text {
+  if @duel.outcome() is some(outcome) { return narration.ending(@duel, outcome) }
+  narration.trays(@duel) + prompt
+}
+
+// Makes the player's swap and then the rival's, or says why the player's can't be made.
+fn Session.play_round(edit self, first: Str, second: Str) -> Text {
+  swap = Swap {
+    first: @place_of(first) else return not_on_table(first),
+    second: @place_of(second) else return not_on_table(second),
+  }
+
+  if @duel.refusal(swap) is some(reason) { return narration.refusal(@duel, reason) + prompt }
+  own_move = @make(swap)
+  rival_move = @let_rival_move()
+  "\n{own_move}{rival_move}\n{@status()}"
+}
+
+// Says nothing if the player's swap has ended the duel.
+fn Session.let_rival_move(edit self) -> Text {
+  chain = search.best_chain(@duel, @level.depth)
+  swap = chain.first() else return ""
+  var text = @make(swap)
+  if chain.size > 1 {
+    text.add("He mutters the chain he has in mind:\n{narration.chain(@duel, chain[1..])}")
+  }
+
+  text
+}
+
+fn Session.make(edit self, swap: Swap) -> Text {
+  text = narration.move(@duel, swap)
+  @duel = @duel.after(swap)
+  text
+}
+
+fn Session.place_of(self, spelling: Str) -> Place? {
+  Place(try @duel.menu.find_where(word => word.spelling() == spelling))
+}
+
+fn not_on_table(typed: Str) -> Text {
+  "There's no \"{printf.replace_control_chars(typed)}\" on the table.\n{prompt}"
+}

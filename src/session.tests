@@ -1,0 +1,52 @@
+import ./deal { deal }
+import ./tables { table_of }
+
+fn sample() -> Session {
+  Session.new(table_of("cot hake, bold pie, red keen, ride dice, sweet ram, pink buck"), :waiter)
+}
+
+test "a swap may be typed in several ways, and the rival answers it" {
+  var sitting = sample()
+  answer = sitting.respond(each("cot hake", "  COT,Hake ", "swap cot\thake"))
+  expect answer.starts_with("\nYou swap cot hake -> hot cake.\n")
+  expect answer.contains("\nGaston swaps ")
+  expect sitting.duel.earlier.size == 2
+}
+
+test "the rival prints a menu for each swap in his chain" {
+  level = each(Level.all)
+  var sitting = Session.new(deal(1), level)
+  swap = sitting.duel.legal_swaps()[0]
+  menu = sitting.duel.menu
+  lines = sitting.respond("{menu[swap.first].spelling()} {menu[swap.second].spelling()}").lines()
+  expect lines.count(line => line.count(", ") >= 4) == 1 + level.depth
+}
+
+test "a winning swap ends the sitting, with no reply" {
+  var sitting = sample()
+  answer = sitting.respond("bold keen")
+  expect answer.contains("You win!") and not answer.contains("Gaston swaps")
+  expect sitting.is_over()
+}
+
+test "a refused swap is explained, and costs no turn" {
+  (line, reason) = each(
+    ("hake buck", "That would make \"h-uck\", which isn't in the vocabulary."),
+    ("cot keen", "Those open with the same sound, so the table wouldn't change."),
+    ("cot cot", "Those open with the same sound, so the table wouldn't change."),
+    ("cot soup", "There's no \"soup\" on the table."),
+    ("\u{1b}c cot", "There's no \"\u{fffd}c\" on the table."),
+  )
+  var sitting = sample()
+  expect sitting.respond(line) == "{reason}\n{prompt}"
+  expect sitting.duel == sample().duel
+}
+
+test "any line gets whole lines back, and leaves it the player's turn" (lines: List<Text>) {
+  var sitting = sample()
+  for line in lines {
+    expect sitting.respond(line).ends_with("\n")
+    if sitting.is_over() { return }
+    expect sitting.duel.to_move() == :player
+  }
+}
