@@ -1,6 +1,7 @@
 // Everything that's said about a duel. Each function returns whole lines.
 import unicode
 import ./game { Game, Menu, Outcome, Plate, Refusal, Swap, Waiter, plate_count, server_of }
+import ./vocabulary { Word }
 
 const grumbles: List<Text> = [
   "A diner peers at the DISH and asks for the manager.",
@@ -13,6 +14,8 @@ const grumbles: List<Text> = [
   "The health inspector writes down \"DISH\" and underlines it.",
   "Somebody chalks up DISH as the special of the day.",
 ]
+
+const rhymes_per_line = 3
 
 table name_of(waiter: Waiter) -> Str {
   :player => "you"
@@ -121,6 +124,18 @@ fn annotated(duel: Game, swap: Swap) -> Text {
   captures = captured_by(duel, swap)
     .map(plate => " ({dish(duel.orders, plate)} for {name_of(server_of(plate))})")
   "{spoonerism(duel, swap)}{captures.join("")}"
+}
+
+pub fn legal_swaps(duel: Game) -> Text {
+  duel.legal_swaps().map(swap => "  {annotated(duel, swap)}\n").join("")
+}
+
+// Lists the words that share this one's ending, with their sounds.
+pub fn rhymes(word: Word) -> Text {
+  cells = vocabulary.all_words()
+    .filter(other => other.ending == word.ending)
+    .map(other => "{other.spelling()} ({other.sounds()})")
+  unicode.format_table(cells.chunks(rhymes_per_line).map(row => copy row), [])
 }
 
 pub fn refusal(duel: Game, reason: Refusal) -> Text {

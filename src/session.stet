@@ -3,6 +3,7 @@ import printf
 import ./game { Game, Place, Swap }
 import ./narration
 import ./search
+import ./vocabulary
 
 pub table Level | depth: search.Depth {
   trainee       | 1
@@ -10,7 +11,15 @@ pub table Level | depth: search.Depth {
   maitre        | 5
 }
 
-type Command = swap(first: Text, second: Text) | show_table | help | quit | unknown
+type Command =
+  | swap(first: Text, second: Text)
+  | list_swaps
+  | hint
+  | rhymes(Text)
+  | show_table
+  | help
+  | quit
+  | unknown
 
 pub type Session { duel: Game, level: Level, has_quit: Bool = false }
 
@@ -24,10 +33,16 @@ const rules = """
 
 const commands = """
     WORD WORD    swap the openings of two words on the table
+    swaps        list every swap that's allowed now
+    hint         ask the chef for a good chain of swaps
+    rhymes WORD  list the vocabulary's words with that ending
     table        show the table again
     help         show the rules and these commands
     quit         leave
   """
+
+// The chef sees as far as the middle level does, so hints alone won't often beat the top one.
+const hint_depth = Level.waiter.depth
 
 const prompt = "Your swap? (two words, or help)\n"
 
@@ -40,6 +55,9 @@ pub fn Session.greeting(self) -> Text { "{rules}\n{commands}\n\n{@status()}" }
 pub fn Session.respond(edit self, line: Str) -> Text {
   match parse(line) {
     :swap(first, second) => @play_round(first, second)
+    :list_swaps => narration.legal_swaps(@duel) + prompt
+    :hint => @hint() + prompt
+    :rhymes(spelling) => rhymes(spelling) + prompt
     :show_table => @status()
     :help => "{rules}\n{commands}\n{prompt}"
     :quit => @quit()
@@ -58,6 +76,9 @@ fn parse(line: Str) -> Command {
     [] | ["table"] => :show_table
     ["help"] | ["?"] => :help
     ["quit"] => :quit
+    ["swaps"] => :list_swaps
+    ["hint"] => :hint
+    ["rhymes", spelling] => :rhymes(spelling)
     ["swap", first, second] | [first, second] => :swap(first, second)
     else => :unknown
   }
@@ -99,10 +120,19 @@ fn Session.make(edit self, swap: Swap) -> Text {
   text
 }
 
+fn Session.hint(self) -> Text {
+  "The chef whispers a chain:\n{narration.chain(@duel, search.best_chain(@duel, hint_depth))}"
+}
+
+fn rhymes(spelling: Str) -> Text {
+  if vocabulary.find(spelling) is some(word) { return narration.rhymes(word) }
+  "{quoted(spelling)} isn't in the vocabulary, or is spelled another way there.\n"
+}
+
 fn Session.place_of(self, spelling: Str) -> Place? {
   Place(try @duel.menu.find_where(word => word.spelling() == spelling))
 }
 
-fn not_on_table(typed: Str) -> Text {
-  "There's no \"{printf.replace_control_chars(typed)}\" on the table.\n{prompt}"
-}
+fn not_on_table(typed: Str) -> Text { "There's no {quoted(typed)} on the table.\n{prompt}" }
+
+fn quoted(typed: Str) -> Text { "\"{printf.replace_control_chars(typed)}\"" }

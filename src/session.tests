@@ -50,3 +50,40 @@ test "any line gets whole lines back, and leaves it the player's turn" (lines: L
     expect sitting.duel.to_move() == :player
   }
 }
+
+test "asking for help of any kind costs no turn" {
+  var sitting = sample()
+  answer = sitting.respond(each("swaps", "hint", "rhymes cot", "table", "", "help", "a b c"))
+  expect answer.ends_with(prompt) and sitting == sample()
+}
+
+test "`swaps` lists just the pairs that are accepted, and marks the captures" {
+  var sitting = sample()
+  listed = sitting.respond("swaps")
+  expect listed.contains("  hake ram -> rake ham (sweet ham for Gaston)\n")
+  words = sitting.duel.menu.map(word => word.spelling())
+  for at, first in words {
+    for second in words[at + 1..] {
+      var trial = sample()
+      is_accepted = trial.respond("{first} {second}").contains("You swap")
+      expect listed.contains("  {first} {second} -> ") == is_accepted
+    }
+  }
+}
+
+test "`hint` finds a win" {
+  var sitting = sample()
+  expect sitting.respond("hint").lines()[1]
+    == "  you: bold keen -> cold bean (cold pie for you) (red bean for you)"
+}
+
+test "`rhymes` shows the vocabulary" {
+  var sitting = sample()
+  expect sitting.respond("rhymes noodle").lines()[..2]
+    == ["doodle (d-oodle)     noodle (n-oodle)  poodle (p-oodle)", "strudel (str-oodle)"]
+  expect sitting.respond("rhymes orange").starts_with("\"orange\" isn't in the vocabulary")
+}
+
+test "no word on a table can be mistaken for the `rhymes` command" {
+  expect vocabulary.find("rhymes") is none
+}
