@@ -2,11 +2,12 @@
 import cli
 import io
 import ./deal { deal }
-import ./session { Level, Session }
+import ./session { Level, Rival, Session }
 
 // A word duel: swap opening sounds to turn a rival waiter's dishes into your diners' orders.
 data Options {
   level: Level = :waiter,  // how far ahead Gaston looks: 1, 3 or 5 swaps
+  poker_face: Bool,        // Gaston keeps the chain that he has in mind to himself
   seed: Int?,              // play table number N, and not a random one
 }
 
@@ -15,9 +16,9 @@ Options is cli.Cli { level as "--level", seed as "--table N" }
 // A random table gets a short number, so that it's easy to pass on to a friend.
 const random_tables = 1_000_000
 
-fn play(seed: Int, level: Level) {
-  var sitting = Session.new(deal(seed), level), input = io.stdin()
-  io.write_stdout("THE SPOONERISM WAITERS: table {seed}, against Gaston the {level.name}\n\n")
+fn play(seed: Int, rival: Rival) {
+  var sitting = Session.new(deal(seed), rival), input = io.stdin()
+  io.write_stdout("THE SPOONERISM WAITERS: table {seed}, against Gaston the {rival.level.name}\n\n")
   io.write_stdout(sitting.greeting())
   while not sitting.is_over() {
     answer = match input.read_line() {
@@ -32,6 +33,7 @@ fn play(seed: Int, level: Level) {
 fn main() -> u8 {
   options = cli.read<Options>("waiters") catch e { return cli.report(e) }
   seed = options.seed else Random.below(random_tables)
-  play(seed, options.level) catch e { return io.report(1, "waiters: {e}") }
+  rival = Rival { level: options.level, is_secretive: options.poker_face }
+  play(seed, rival) catch e { return io.report(1, "waiters: {e}") }
   0
 }

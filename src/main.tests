@@ -28,6 +28,15 @@ test "a random table can be played again by its number" with scenarios {
   })
 }
 
+test "with a poker face, the rival makes the same swap and hides his chain" with scenarios {
+  with_tool(() => {
+    open = run_command("--table 4", input: "treat swilled\n").stdout
+    hidden = run_command("--table 4 --poker-face", input: "treat swilled\n").stdout
+    expect [open, hidden].all(text => text.contains("Gaston swaps hazed brash -> braised hash."))
+    expect open.contains("you: craw slack") and not hidden.contains("you: craw slack")
+  })
+}
+
 test "a wrong option exits with 2" with scenarios {
   with_tool(() => {
     expect run_command(each("--level chef", "--table x", "extra")).exit_code == 2

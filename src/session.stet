@@ -21,7 +21,10 @@ type Command =
   | quit
   | unknown
 
-pub type Session { duel: Game, level: Level, has_quit: Bool = false }
+// With `is_secretive`, the rival doesn't print the rest of the chain behind each swap.
+pub data Rival { level: Level, is_secretive: Bool = false }
+
+pub type Session { duel: Game, rival: Rival, has_quit: Bool = false }
 
 const rules = """
   Swap the opening sounds of any two words: "cot hake" makes "hot cake". Both
@@ -46,7 +49,7 @@ const hint_depth = Level.waiter.depth
 
 const prompt = "Your swap? (two words, or help)\n"
 
-pub fn Session.new(take duel: Game, level: Level) -> Session { Session { duel, level } }
+pub fn Session.new(take duel: Game, rival: Rival) -> Session { Session { duel, rival } }
 
 pub fn Session.is_over(self) -> Bool { @has_quit or @duel.outcome() is not none }
 
@@ -104,10 +107,10 @@ fn Session.play_round(edit self, first: Str, second: Str) -> Text {
 
 // Says nothing if the player's swap has ended the duel.
 fn Session.let_rival_move(edit self) -> Text {
-  chain = search.best_chain(@duel, @level.depth)
+  chain = search.best_chain(@duel, @rival.level.depth)
   swap = chain.first() else return ""
   var text = @make(swap)
-  if chain.size > 1 {
+  if chain.size > 1 and not @rival.is_secretive {
     text.add("He mutters the chain he has in mind:\n{narration.chain(@duel, chain[1..])}")
   }
 

@@ -2,7 +2,8 @@ import ./deal { deal }
 import ./tables { table_of }
 
 fn sample() -> Session {
-  Session.new(table_of("cot hake, bold pie, red keen, ride dice, sweet ram, pink buck"), :waiter)
+  duel = table_of("cot hake, bold pie, red keen, ride dice, sweet ram, pink buck")
+  Session.new(duel, Rival { level: :waiter })
 }
 
 test "a swap may be typed in several ways, and the rival answers it" {
@@ -15,7 +16,7 @@ test "a swap may be typed in several ways, and the rival answers it" {
 
 test "the rival prints a menu for each swap in his chain" {
   level = each(Level.all)
-  var sitting = Session.new(deal(1), level)
+  var sitting = Session.new(deal(1), Rival { level })
   swap = sitting.duel.legal_swaps()[0]
   menu = sitting.duel.menu
   lines = sitting.respond("{menu[swap.first].spelling()} {menu[swap.second].spelling()}").lines()
