@@ -29,6 +29,51 @@ pub type Game {
   pub readonly menu: Menu,
   pub readonly earlier: List<Menu>,
 }
+  // Only listed words are ever on the table, whoever has been swapping.
+  claim every place in 0..word_count { @menu[place].is_listed() }
+  // No table comes twice.
+  claim not @earlier.has(@menu)
+  claim every i in 0..@earlier.size {
+    every j in 0..i { @earlier[i] != @earlier[j] }
+  }
+  // No sound has been added or lost since any earlier table.
+  claim every past in @earlier { has_same_sounds(past, @menu) }
+  // The duel can't outlast twenty swaps each.
+  claim @earlier.size <= 40
+
+// Each ending is where it was, and each opening is there as many times as it was.
+spec fn has_same_sounds(a: Menu, b: Menu) -> Bool {
+  (every place in 0..word_count { a[place].ending == b[place].ending }) and every sound: u8 {
+    a.count(word => word.opening == sound) == b.count(word => word.opening == sound)
+  }
+}
+
+spec fn is_captured(duel: Game, plate: Plate) -> Bool {
+  every place in 0..word_count {
+    if place / 2 == plate { duel.menu[place] == duel.orders[place] }
+  }
+}
+
+spec fn captures(duel: Game, waiter: Waiter) -> Int {
+  plates: [Plate; 3] = if waiter == :player { [0, 1, 2] } else { [3, 4, 5] }
+  plates.count(plate => is_captured(duel, plate))
+}
+
+// The rules for a swap, in the order that a player would check them.
+pub spec fn is_allowed(duel: Game, swap: Swap) -> Bool {
+  a = duel.menu[swap.first]
+  b = duel.menu[swap.second]
+  next = swapped(duel.menu, swap)
+  captures(duel, :player) < 2
+    and captures(duel, :rival) < 2
+    and duel.earlier.size < 40
+    and not is_captured(duel, swap.first / 2)
+    and not is_captured(duel, swap.second / 2)
+    and Word { opening: b.opening, ending: a.ending }.is_listed()
+    and Word { opening: a.opening, ending: b.ending }.is_listed()
+    and next != duel.menu
+    and not duel.earlier.has(next)
+}
 
 // Returns none unless every word is listed.
 pub fn Game.start(orders: Menu, menu: Menu) -> Game? {
@@ -42,6 +87,14 @@ pub fn server_of(plate: Plate) -> Waiter {
 }
 
 pub fn swapped(menu: Menu, swap: Swap) -> Menu {
+  claim result[swap.first].opening == menu[swap.second].opening
+  claim result[swap.second].opening == menu[swap.first].opening
+  claim every place in 0..word_count {
+    if place != swap.first and place != swap.second { result[place] == menu[place] }
+  }
+
+  claim has_same_sounds(menu, result)
+
   var next = menu
   next[swap.first] = menu[swap.first].with_opening_of(menu[swap.second])
   next[swap.second] = menu[swap.second].with_opening_of(menu[swap.first])
@@ -60,6 +113,30 @@ fn pairs_of_places() -> List<Swap> {
   swaps
 }
 
+// The build works this out, since a proof can't run the loops that make the list.
+const no_pair_is_missing: Bool = has_every_pair(all_swaps)
+
+fn has_every_pair(swaps: [Swap]) -> Bool {
+  every first in 0..word_count {
+    every second in first + 1..word_count { swaps.has(Swap { first, second }) }
+  }
+}
+
+proof fn all_swaps_is_complete() {
+  claim every swap: Swap {
+    if swap.first < swap.second { all_swaps.has(swap) }
+  }
+
+  prove no_pair_is_missing
+  prove has_every_pair(all_swaps)
+}
+
+// It doesn't matter which of the two words is named first.
+proof fn allowed_either_way(duel: Game, swap: Swap) {
+  claim is_allowed(duel, swap) == is_allowed(duel, Swap { first: swap.second, second: swap.first })
+  claim if is_allowed(duel, swap) { swap.first != swap.second }
+}
+
 pub fn Game.to_move(self) -> Waiter {
   if @earlier.size % 2 == 0 { :player } else { :rival }
 }
@@ -71,6 +148,8 @@ pub fn Game.is_served(self, plate: Plate) -> Bool {
 }
 
 pub fn Game.score(self, waiter: Waiter) -> Int {
+  claim result == captures(self, waiter)
+
   var served = 0
   for plate in 0..plate_count {
     if server_of(plate) == waiter and @is_served(plate) { served += 1 }
@@ -87,6 +166,8 @@ pub fn Game.is_closing_time(self) -> Bool { @earlier.size >= 2 * max_rounds }
 
 // Returns why this swap isn't allowed, or none if it is. It doesn't matter whose turn it is.
 pub fn Game.refusal(self, swap: Swap) -> Refusal? {
+  claim (result is none) == is_allowed(self, swap)
+
   if @has_enough_served() or @is_closing_time() { return :duel_over }
   if @is_served(swap.first / 2) { return :already_served(swap.first) }
   if @is_served(swap.second / 2) { return :already_served(swap.second) }
@@ -100,6 +181,19 @@ pub fn Game.refusal(self, swap: Swap) -> Refusal? {
 }
 
 pub fn Game.play(edit self, swap: Swap) {
+  claim succeeds == is_allowed(old self, swap)
+  claim if fails { self == old self }
+  claim if succeeds {
+    @menu == swapped(old @menu, swap) and @earlier == old @earlier + [old @menu]
+  }
+
+  claim @orders == old @orders
+
+  // Nobody can take back a captured dish.
+  claim every plate: Plate {
+    if is_captured(old self, plate) { is_captured(self, plate) }
+  }
+
   if @refusal(swap) is some(reason) { fail reason }
   next = swapped(@menu, swap)
   @earlier.push(@menu)
@@ -113,11 +207,27 @@ pub fn Game.after(self, swap: Swap) -> Game {
   next
 }
 
-pub fn Game.legal_swaps(self) -> List<Swap> { all_swaps.filter(swap => @refusal(swap) is none) }
+pub fn Game.legal_swaps(self) -> List<Swap> {
+  claim every swap in result { is_allowed(self, swap) }
+  claim every swap: Swap {
+    if swap.first < swap.second and is_allowed(self, swap) { result.has(swap) }
+  }
+
+  proof all_swaps_is_complete()
+  all_swaps.filter(swap => @refusal(swap) is none)
+}
 
 // Returns none while there's still a swap to make.
 pub fn Game.outcome(self) -> Outcome? {
+  claim (result is not none) == every swap: Swap { not is_allowed(self, swap) }
+  claim if result is some(outcome) {
+    (outcome == :won(:player)) == (captures(self, :player) > captures(self, :rival))
+      and (outcome == :won(:rival)) == (captures(self, :rival) > captures(self, :player))
+  }
+
   if all_swaps.any(swap => @refusal(swap) is none) { return none }
+  proof all_swaps_is_complete()
+  prove every swap: Swap { not is_allowed(self, swap) } by { allowed_either_way(self, swap) }
   lead = @score(:player) - @score(:rival)
   if lead > 0 { :won(:player) } else if lead < 0 { :won(:rival) } else { :drawn }
 }

@@ -16,12 +16,21 @@ const beyond_any_value = 2 * win_value
 
 // Returns the chain that best play leads to. It's shorter than `depth` only if it ends the duel.
 pub fn best_chain(duel: Game, depth: Depth) -> List<Swap> {
+  // The computer's swap is one that the player would be allowed too, and it never passes.
+  claim if result.first() is some(swap) { game.is_allowed(duel, swap) }
+  claim if depth > 0 and result.is_empty() {
+    every swap: Swap { not game.is_allowed(duel, swap) }
+  }
+
   search(duel, depth, -beyond_any_value, beyond_any_value).swaps
 }
 
 // The waiter to move can already get `floor` elsewhere, and the other can hold them to `ceiling`.
 // So the value is exact between those two, and only a bound outside them.
 fn search(duel: Game, depth: Depth, floor: Int, ceiling: Int) -> Chain {
+  claim if result.swaps.first() is some(swap) { game.is_allowed(duel, swap) }
+  claim if depth > 0 and result.swaps.is_empty() { duel.outcome() is not none }
+
   waiter = duel.to_move()
   if duel.outcome() is some(outcome) {
     return Chain { swaps: [], value: final_value(outcome, waiter, depth) }
