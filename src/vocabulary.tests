@@ -37,3 +37,16 @@ test "no refused pair of sounds reads like a listed word" {
     }
   }
 }
+
+// The rules' proofs take `is_listed` on trust, so this checks it against the list's own text.
+test "two sounds make a word just when the list says so" {
+  for ending, rest in vocabulary.endings {
+    line = word_list.lines().first_where(each_line => each_line.starts_with("-{rest} "))
+      else panic("an ending has no line")
+    for opening, start in vocabulary.openings {
+      pair = Word { opening: u8(opening), ending: u8(ending) }
+      expect pair.is_listed() == line.contains(" {start}:")
+      if pair.is_listed() { expect line.words().has("{start}:{pair.spelling()}") }
+    }
+  }
+}
