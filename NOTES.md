@@ -17,3 +17,17 @@
 4. The computer plays by my rules and with my words, and always moves when it can.
 5. A dish is captured just when it matches its order, and nobody can take it back.
 6. Every duel ends, and whoever has captured more dishes wins it.
+
+## Other rules that a player would notice
+- The player always moves first, and nobody may pass.
+- The two words may be on the same plate. A captured dish leaves play, with its sounds.
+- Two words with the same opening sound can't be swapped, since the table would repeat.
+- Equal scores at the end are a draw, even when one swap gives both waiters their second dish.
+- Words that sound alike are one word with one spelling, so "pear" is listed and "pair" isn't.
+  Every word has an opening, so "ice" and "eel" aren't listed.
+- A table is dealt by scrambling the orders, so it holds just the sounds that they need. Every word
+  starts wrong, there are at least 12 first swaps, and none of them captures.
+- No two words on a table share an ending, so each dish can become only the order shown beside it.
+- Capitals and commas in a typed line don't matter, `swap A B` is the same as `A B`, and a blank line
+  shows the table. The end of the input is the same as `quit`.
+- The exit code is 0 whoever wins, 2 for a wrong option, and 1 if input or output fails.
