@@ -61,6 +61,8 @@ spec fn captures(duel: Game, waiter: Waiter) -> Int {
 
 // The rules for a swap, in the order that a player would check them.
 pub spec fn is_allowed(duel: Game, swap: Swap) -> Bool {
+  opaque
+
   a = duel.menu[swap.first]
   b = duel.menu[swap.second]
   next = swapped(duel.menu, swap)
@@ -73,6 +75,14 @@ pub spec fn is_allowed(duel: Game, swap: Swap) -> Bool {
     and Word { opening: a.opening, ending: b.ending }.is_listed()
     and next != duel.menu
     and not duel.earlier.has(next)
+}
+
+// Each swap is allowed on the table that the ones before it leave.
+pub spec fn is_allowed_chain(duel: Game, swaps: [Swap]) -> Bool {
+  decreases swaps.size
+
+  swap = swaps.first() else return true
+  is_allowed(duel, swap) and is_allowed_chain(duel.after(swap), swaps[1..])
 }
 
 // Returns none unless every word is listed.
@@ -202,6 +212,12 @@ pub fn Game.play(edit self, swap: Swap) {
 
 // Returns the duel as it would be after a swap that's known to be allowed.
 pub fn Game.after(self, swap: Swap) -> Game {
+  proved require is_allowed(self, swap)
+  claim never panics
+  claim result.menu == swapped(@menu, swap)
+  claim result.earlier == @earlier + [@menu]
+  claim result.orders == @orders
+
   var next = copy self
   next.play(swap) catch _ { panic("the swap isn't allowed") }
   next

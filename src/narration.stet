@@ -1,6 +1,8 @@
 // Everything that's said about a duel. Each function returns whole lines.
 import unicode
-import ./game { Game, Menu, Outcome, Plate, Refusal, Swap, Waiter, plate_count, server_of }
+import ./game {
+  Game, Menu, Outcome, Plate, Refusal, Swap, Waiter, is_allowed, plate_count, server_of,
+}
 import ./vocabulary { Word }
 
 const grumbles: List<Text> = [
@@ -40,6 +42,8 @@ fn plates_in_play(duel: Game) -> List<Plate> {
 }
 
 fn captured_by(duel: Game, swap: Swap) -> List<Plate> {
+  proved require is_allowed(duel, swap)
+
   next = duel.after(swap)
   plates_in_play(duel).filter(plate => next.is_served(plate))
 }
@@ -67,22 +71,28 @@ fn tray_rows(duel: Game, server: Waiter) -> List<List<Text>> {
   ])
 }
 
-// The functions below take an allowed swap, and the duel as it is before that swap.
+// The functions below take the duel as it is before the swap.
 
 // Such as "cot hake -> hot cake".
 fn spoonerism(duel: Game, swap: Swap) -> Text {
+  proved require is_allowed(duel, swap)
+
   next = duel.after(swap)
   before = "{duel.menu[swap.first].spelling()} {duel.menu[swap.second].spelling()}"
   "{before} -> {next.menu[swap.first].spelling()} {next.menu[swap.second].spelling()}"
 }
 
 fn menu_after(duel: Game, swap: Swap) -> Text {
+  proved require is_allowed(duel, swap)
+
   next = duel.after(swap)
   plates_in_play(duel).map(plate => dish(next.menu, plate)).join(", ")
 }
 
 // Tells of a swap that's being made, the menu that it leaves, and any captures.
 pub fn move(duel: Game, swap: Swap) -> Text {
+  proved require is_allowed(duel, swap)
+
   mover = duel.to_move()
   who = if mover == :player { "You swap" } else { "Gaston swaps" }
   var text = "{who} {spoonerism(duel, swap)}.\n  Menu: {menu_after(duel, swap)}\n"
@@ -103,14 +113,20 @@ table capture(mover: Waiter, server: Waiter) -> Str {
 }
 
 fn grumble(duel: Game, swap: Swap) -> Text {
+  proved require is_allowed(duel, swap)
+
   remark = grumbles[duel.earlier.size / 2 % grumbles.size]
   remark.replace("DISH", dish(duel.after(swap).menu, swap.second / 2))
 }
 
 // Lists a chain of swaps that hasn't been played, with the menu after each.
 pub fn chain(duel: Game, swaps: [Swap]) -> Text {
+  proved require game.is_allowed_chain(duel, swaps)
+
   var imagined = copy duel, text = ""
-  for swap in swaps {
+  for at, swap in swaps {
+    invariant game.is_allowed_chain(imagined, swaps[at..])
+
     text.add("  {name_of(imagined.to_move())}: {annotated(imagined, swap)}\n")
     text.add("    {menu_after(imagined, swap)}\n")
     imagined = imagined.after(swap)
@@ -121,6 +137,8 @@ pub fn chain(duel: Game, swaps: [Swap]) -> Text {
 
 // Such as "cot hake -> hot cake (hot cake for you)".
 fn annotated(duel: Game, swap: Swap) -> Text {
+  proved require is_allowed(duel, swap)
+
   captures = captured_by(duel, swap)
     .map(plate => " ({dish(duel.orders, plate)} for {name_of(server_of(plate))})")
   "{spoonerism(duel, swap)}{captures.join("")}"

@@ -16,8 +16,9 @@ const beyond_any_value = 2 * win_value
 
 // Returns the chain that best play leads to. It's shorter than `depth` only if it ends the duel.
 pub fn best_chain(duel: Game, depth: Depth) -> List<Swap> {
-  // The computer's swap is one that the player would be allowed too, and it never passes.
-  claim if result.first() is some(swap) { game.is_allowed(duel, swap) }
+  // Each of the computer's swaps is one that the player would be allowed too, and it never passes.
+  claim game.is_allowed_chain(duel, result)
+  claim result.size <= depth
   claim if depth > 0 and result.is_empty() {
     every swap: Swap { not game.is_allowed(duel, swap) }
   }
@@ -28,7 +29,8 @@ pub fn best_chain(duel: Game, depth: Depth) -> List<Swap> {
 // The waiter to move can already get `floor` elsewhere, and the other can hold them to `ceiling`.
 // So the value is exact between those two, and only a bound outside them.
 fn search(duel: Game, depth: Depth, floor: Int, ceiling: Int) -> Chain {
-  claim if result.swaps.first() is some(swap) { game.is_allowed(duel, swap) }
+  claim game.is_allowed_chain(duel, result.swaps)
+  claim result.swaps.size <= depth
   claim if depth > 0 and result.swaps.is_empty() { duel.outcome() is not none }
 
   waiter = duel.to_move()
@@ -38,10 +40,13 @@ fn search(duel: Game, depth: Depth, floor: Int, ceiling: Int) -> Chain {
 
   if depth == 0 { return Chain { swaps: [], value: standing(duel, waiter) } }
 
-  // Trying the most promising swaps first lets the search skip more of the rest.
-  swaps = duel.legal_swaps().sorted_by(swap => -standing(duel.after(swap), waiter))
+  swaps = most_promising_first(duel)
+  prove not swaps.is_empty()
   var best = Chain { swaps: [], value: -beyond_any_value }
-  for swap in swaps {
+  for at, swap in swaps {
+    invariant game.is_allowed_chain(duel, best.swaps)
+    invariant best.swaps.is_empty() == (at == 0)
+
     reply = search(duel.after(swap), depth - 1, -ceiling, -max(floor, best.value))
     if best.swaps.is_empty() or -reply.value > best.value {
       best = Chain { swaps: [swap] + reply.swaps, value: -reply.value }
@@ -51,6 +56,18 @@ fn search(duel: Game, depth: Depth, floor: Int, ceiling: Int) -> Chain {
   }
 
   best
+}
+
+// Returns the allowed swaps. Trying them in this order lets the search skip more of the rest.
+fn most_promising_first(duel: Game) -> List<Swap> {
+  claim every swap in result { game.is_allowed(duel, swap) }
+  claim every swap: Swap {
+    if swap.first < swap.second and game.is_allowed(duel, swap) { result.has(swap) }
+  }
+
+  waiter = duel.to_move()
+  rated = duel.legal_swaps().map(swap => (swap, standing(duel.after(swap), waiter)))
+  rated.sorted_by(((_, lead)) => -lead).map(((swap, _)) => swap)
 }
 
 // A win is better the sooner it comes, and a loss the later.

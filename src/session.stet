@@ -118,6 +118,8 @@ fn Session.let_rival_move(edit self) -> Text {
 }
 
 fn Session.make(edit self, swap: Swap) -> Text {
+  proved require game.is_allowed(@duel, swap)
+
   text = narration.move(@duel, swap)
   @duel = @duel.after(swap)
   text
