@@ -29,6 +29,8 @@ fn listed_words(spellings: Str) -> List<Word> {
 
 // The same seed always gives the same table.
 pub fn deal(seed: Int) -> Game {
+  claim result.to_move() == :player
+
   var rng = random.new(seed)
   loop {
     orders = take_orders(edit rng)

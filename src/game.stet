@@ -77,6 +77,10 @@ pub spec fn is_allowed(duel: Game, swap: Swap) -> Bool {
     and not duel.earlier.has(next)
 }
 
+pub spec fn is_over(duel: Game) -> Bool {
+  every swap: Swap { not is_allowed(duel, swap) }
+}
+
 // Each swap is allowed on the table that the ones before it leave.
 pub spec fn is_allowed_chain(duel: Game, swaps: [Swap]) -> Bool {
   decreases swaps.size
@@ -147,6 +151,7 @@ proof fn allowed_either_way(duel: Game, swap: Swap) {
   claim if is_allowed(duel, swap) { swap.first != swap.second }
 }
 
+// The player moves first, and then they take turns.
 pub fn Game.to_move(self) -> Waiter {
   if @earlier.size % 2 == 0 { :player } else { :rival }
 }
@@ -217,6 +222,7 @@ pub fn Game.after(self, swap: Swap) -> Game {
   claim result.menu == swapped(@menu, swap)
   claim result.earlier == @earlier + [@menu]
   claim result.orders == @orders
+  claim result.to_move() != @to_move()
 
   var next = copy self
   next.play(swap) catch _ { panic("the swap isn't allowed") }
@@ -235,7 +241,7 @@ pub fn Game.legal_swaps(self) -> List<Swap> {
 
 // Returns none while there's still a swap to make.
 pub fn Game.outcome(self) -> Outcome? {
-  claim (result is not none) == every swap: Swap { not is_allowed(self, swap) }
+  claim (result is not none) == is_over(self)
   claim if result is some(outcome) {
     (outcome == :won(:player)) == (captures(self, :player) > captures(self, :rival))
       and (outcome == :won(:rival)) == (captures(self, :rival) > captures(self, :player))

@@ -19,9 +19,7 @@ pub fn best_chain(duel: Game, depth: Depth) -> List<Swap> {
   // Each of the computer's swaps is one that the player would be allowed too, and it never passes.
   claim game.is_allowed_chain(duel, result)
   claim result.size <= depth
-  claim if depth > 0 and result.is_empty() {
-    every swap: Swap { not game.is_allowed(duel, swap) }
-  }
+  claim if depth > 0 and result.is_empty() { game.is_over(duel) }
 
   search(duel, depth, -beyond_any_value, beyond_any_value).swaps
 }

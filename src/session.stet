@@ -1,6 +1,6 @@
 // One sitting at the table. It turns each line that the player types into lines to print.
 import printf
-import ./game { Game, Place, Swap }
+import ./game { Game, Place, Swap, is_allowed }
 import ./narration
 import ./search
 import ./vocabulary
@@ -25,6 +25,8 @@ type Command =
 pub data Rival { level: Level, is_secretive: Bool = false }
 
 pub type Session { duel: Game, rival: Rival, has_quit: Bool = false }
+  // Whenever the player is asked for a swap, it's their turn.
+  claim @duel.to_move() == :player or game.is_over(@duel)
 
 const rules = """
   Swap the opening sounds of any two words: "cot hake" makes "hot cake". Both
@@ -49,13 +51,45 @@ const hint_depth = Level.waiter.depth
 
 const prompt = "Your swap? (two words, or help)\n"
 
-pub fn Session.new(take duel: Game, rival: Rival) -> Session { Session { duel, rival } }
+// Returns the swap that a line asks for, if it names two words that are on the table.
+spec fn named_swap(duel: Game, line: Str) -> Swap? {
+  :swap(first, second) = parse(line) else return none
+  Swap { first: try place_of(duel, first), second: try place_of(duel, second) }
+}
 
-pub fn Session.is_over(self) -> Bool { @has_quit or @duel.outcome() is not none }
+// A round is the player's swap and then one reply, unless the player's swap ends the duel.
+spec fn is_round(before: Game, swap: Swap, after: Game) -> Bool {
+  if not is_allowed(before, swap) { return false }
+  halfway = before.after(swap)
+  if game.is_over(halfway) { return after == halfway }
+  any reply: Swap { is_allowed(halfway, reply) and after == halfway.after(reply) }
+}
+
+pub fn Session.new(take duel: Game, rival: Rival) -> Session {
+  proved require duel.to_move() == :player
+
+  Session { duel, rival }
+}
+
+pub fn Session.is_over(self) -> Bool {
+  claim result == (@has_quit or game.is_over(@duel))
+
+  @has_quit or @duel.outcome() is not none
+}
 
 pub fn Session.greeting(self) -> Text { "{rules}\n{commands}\n\n{@status()}" }
 
 pub fn Session.respond(edit self, line: Str) -> Text {
+  // A line makes just the swap that it names and then one reply, or else leaves the duel as it was.
+  claim if named_swap(old @duel, line) is some(swap) and is_allowed(old @duel, swap) {
+    is_round(old @duel, swap, @duel)
+  } else {
+    @duel == old @duel
+  }
+
+  claim @rival == old @rival
+  claim @has_quit == (old @has_quit or parse(line) is :quit)
+
   match parse(line) {
     :swap(first, second) => @play_round(first, second)
     :list_swaps => narration.legal_swaps(@duel) + prompt
@@ -95,33 +129,33 @@ fn Session.status(self) -> Text {
 // Makes the player's swap and then the rival's, or says why the player's can't be made.
 fn Session.play_round(edit self, first: Str, second: Str) -> Text {
   swap = Swap {
-    first: @place_of(first) else return not_on_table(first),
-    second: @place_of(second) else return not_on_table(second),
+    first: place_of(@duel, first) else return not_on_table(first),
+    second: place_of(@duel, second) else return not_on_table(second),
   }
 
   if @duel.refusal(swap) is some(reason) { return narration.refusal(@duel, reason) + prompt }
-  own_move = @make(swap)
-  rival_move = @let_rival_move()
+  own_move = make(edit @duel, swap)
+  rival_move = let_rival_move(edit @duel, @rival)
   "\n{own_move}{rival_move}\n{@status()}"
 }
 
 // Says nothing if the player's swap has ended the duel.
-fn Session.let_rival_move(edit self) -> Text {
-  chain = search.best_chain(@duel, @rival.level.depth)
+fn let_rival_move(edit duel: Game, rival: Rival) -> Text {
+  chain = search.best_chain(duel, rival.level.depth)
   swap = chain.first() else return ""
-  var text = @make(swap)
-  if chain.size > 1 and not @rival.is_secretive {
-    text.add("He mutters the chain he has in mind:\n{narration.chain(@duel, chain[1..])}")
+  var text = make(edit duel, swap)
+  if chain.size > 1 and not rival.is_secretive {
+    text.add("He mutters the chain he has in mind:\n{narration.chain(duel, chain[1..])}")
   }
 
   text
 }
 
-fn Session.make(edit self, swap: Swap) -> Text {
-  proved require game.is_allowed(@duel, swap)
+fn make(edit duel: Game, swap: Swap) -> Text {
+  proved require is_allowed(duel, swap)
 
-  text = narration.move(@duel, swap)
-  @duel = @duel.after(swap)
+  text = narration.move(duel, swap)
+  duel = duel.after(swap)
   text
 }
 
@@ -134,8 +168,11 @@ fn rhymes(spelling: Str) -> Text {
   "{quoted(spelling)} isn't in the vocabulary, or is spelled another way there.\n"
 }
 
-fn Session.place_of(self, spelling: Str) -> Place? {
-  Place(try @duel.menu.find_where(word => word.spelling() == spelling))
+fn place_of(duel: Game, spelling: Str) -> Place? {
+  claim (result is not none) == duel.menu.any(word => word.spelling() == spelling)
+  claim if result is some(place) { duel.menu[place].spelling() == spelling }
+
+  Place(try duel.menu.find_where(word => word.spelling() == spelling))
 }
 
 fn not_on_table(typed: Str) -> Text { "There's no {quoted(typed)} on the table.\n{prompt}" }

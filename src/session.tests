@@ -1,5 +1,5 @@
 import ./deal { deal }
-import ./tables { table_of }
+import ./tables { play, table_of }
 
 fn sample() -> Session {
   duel = table_of("cot hake, bold pie, red keen, ride dice, sweet ram, pink buck")
@@ -41,6 +41,70 @@ test "a refused swap is explained, and costs no turn" {
   var sitting = sample()
   expect sitting.respond(line) == "{reason}\n{prompt}"
   expect sitting.duel == sample().duel
+}
+
+test "the rival's swap can't be undone" {
+  var sitting = Session.new(deal(4), Rival { level: :waiter })
+  expect sitting.respond("treat swilled").contains("Gaston swaps hazed brash -> braised hash.")
+  before = copy sitting
+  expect sitting.respond(each("braised hash", "hash braised"))
+    == "That would repeat an earlier table.\n{prompt}"
+  expect sitting == before
+}
+
+test "an older table can't come back by a longer way round" {
+  var duel = sample().duel
+  play(edit duel, "hake", "red")
+  play(edit duel, "pie", "ride")
+  play(edit duel, "cot", "ram")
+  play(edit duel, "rye", "pied")
+  var sitting = Session.new(duel, Rival { level: :waiter })
+  expect sitting.respond("rot cam") == "That would repeat an earlier table.\n{prompt}"
+  expect sitting.duel == duel
+}
+
+// Each of these swaps would make two listed words.
+test "a word of a captured dish can't be swapped, whichever waiter has it" {
+  (line, dish) = each(
+    ("hot pie", "hot cake"),
+    ("bold cake", "hot cake"),
+    ("ham ride", "sweet ham"),
+    ("red ham", "sweet ham"),
+  )
+  duel = table_of("hot cake, bold pie, red keen, ride dice, sweet ham, pink buck")
+  var sitting = Session.new(duel, Rival { level: :waiter })
+  expect sitting.respond(line) == "The {dish} has been served, and is gone.\n{prompt}"
+  expect sitting.duel == duel
+}
+
+test "no swap is made once the duel is over" {
+  var sitting = sample()
+  _ = sitting.respond("bold keen")
+  before = copy sitting
+  expect sitting.respond("cot hake").starts_with("The duel is over.\n") and sitting == before
+}
+
+// The proof of `respond` takes the meaning of a line from `parse`.
+test parse {
+  "cot hake"          => :swap("cot", "hake")
+  "Hake,, COT\r"      => :swap("hake", "cot")
+  "swap cot hake"     => :swap("cot", "hake")
+  "swap cot"          => :swap("swap", "cot")
+  "cot swap"          => :swap("cot", "swap")
+  "swap swap cot"     => :swap("swap", "cot")
+  "quit now"          => :swap("quit", "now")
+  "rhymes cot"        => :rhymes("cot")
+  "swaps"             => :list_swaps
+  "hint"              => :hint
+  "table"             => :show_table
+  " , "               => :show_table
+  "help"              => :help
+  "?"                 => :help
+  " QUIT "            => :quit
+  "cot"               => :unknown
+  "swap"              => :unknown
+  "cot hake ram"      => :unknown
+  "swap cot hake ram" => :unknown
 }
 
 test "any line gets whole lines back, and leaves it the player's turn" (lines: List<Text>) {
