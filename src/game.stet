@@ -54,7 +54,7 @@ spec fn is_captured(duel: Game, plate: Plate) -> Bool {
   }
 }
 
-spec fn captures(duel: Game, waiter: Waiter) -> Int {
+pub spec fn captures(duel: Game, waiter: Waiter) -> Int {
   plates: [Plate; 3] = if waiter == :player { [0, 1, 2] } else { [3, 4, 5] }
   plates.count(plate => is_captured(duel, plate))
 }
@@ -149,6 +149,21 @@ proof fn all_swaps_is_complete() {
 proof fn allowed_either_way(duel: Game, swap: Swap) {
   claim is_allowed(duel, swap) == is_allowed(duel, Swap { first: swap.second, second: swap.first })
   claim if is_allowed(duel, swap) { swap.first != swap.second }
+}
+
+// Returns the same swap, as `all_swaps` has it.
+pub spec fn in_order(swap: Swap) -> Swap {
+  if swap.first < swap.second { swap } else { Swap { first: swap.second, second: swap.first } }
+}
+
+// So a search of `all_swaps` misses no table that a player could reach.
+pub proof fn is_among_all_swaps(duel: Game, swap: Swap) {
+  require is_allowed(duel, swap)
+  claim all_swaps.has(in_order(swap)) and in_order(swap).first < in_order(swap).second
+  claim is_allowed(duel, in_order(swap)) and duel.after(in_order(swap)) == duel.after(swap)
+
+  all_swaps_is_complete()
+  allowed_either_way(duel, swap)
 }
 
 // The player moves first, and then they take turns.

@@ -1,5 +1,6 @@
 // The computer's thinking: an alpha-beta search through chains of swaps, in which each waiter in
 // turn makes the swap that suits them best. It finds and makes swaps only through the game's rules.
+import ./best_play { is_best_chain, worth }
 import ./game { Game, Outcome, Swap, Waiter, plate_count, server_of }
 
 // How many swaps to look ahead, counting both waiters'.
@@ -21,12 +22,20 @@ pub fn best_chain(duel: Game, depth: Depth) -> List<Swap> {
   claim result.size <= depth
   claim if depth > 0 and result.is_empty() { game.is_over(duel) }
 
+  // Each is as good as any that a search that skips nothing would find.
+  claim is_best_chain(duel, result, depth)
+
   search(duel, depth, -beyond_any_value, beyond_any_value).swaps
 }
 
 // The waiter to move can already get `floor` elsewhere, and the other can hold them to `ceiling`.
 // So the value is exact between those two, and only a bound outside them.
 fn search(duel: Game, depth: Depth, floor: Int, ceiling: Int) -> Chain {
+  proved require -beyond_any_value <= floor < ceiling <= beyond_any_value
+  claim result.value.abs() < beyond_any_value
+  claim if result.value > floor { worth(duel, depth) >= result.value }
+  claim if result.value < ceiling { worth(duel, depth) <= result.value }
+  claim if floor < result.value < ceiling { is_best_chain(duel, result.swaps, depth) }
   claim game.is_allowed_chain(duel, result.swaps)
   claim result.swaps.size <= depth
   claim if depth > 0 and result.swaps.is_empty() { duel.outcome() is not none }
@@ -40,19 +49,40 @@ fn search(duel: Game, depth: Depth, floor: Int, ceiling: Int) -> Chain {
 
   swaps = most_promising_first(duel)
   prove not swaps.is_empty()
+  proof best_play.worth_is_the_best(duel, depth)
   var best = Chain { swaps: [], value: -beyond_any_value }
   for at, swap in swaps {
     invariant game.is_allowed_chain(duel, best.swaps)
     invariant best.swaps.is_empty() == (at == 0)
+    invariant if at == 0 {
+      best.value == -beyond_any_value
+    } else {
+      best.value.abs() < beyond_any_value
+    }
+
+    invariant best.value < ceiling
+    invariant every done in 0..at { -worth(duel.after(swaps[done]), depth - 1) <= best.value }
+    invariant if best.value > floor {
+      -worth(duel.after(best.swaps[0]), depth - 1) == best.value
+        and is_best_chain(duel.after(best.swaps[0]), best.swaps[1..], depth - 1)
+    }
 
     reply = search(duel.after(swap), depth - 1, -ceiling, -max(floor, best.value))
     if best.swaps.is_empty() or -reply.value > best.value {
       best = Chain { swaps: [swap] + reply.swaps, value: -reply.value }
     }
 
-    if best.value >= ceiling { break }
+    if best.value >= ceiling { return best }
   }
 
+  prove every swap: Swap {
+    if game.is_allowed(duel, swap) { -worth(duel.after(swap), depth - 1) <= best.value }
+  } by {
+    game.is_among_all_swaps(duel, swap)
+    prove swaps.has(game.in_order(swap))
+  }
+
+  prove worth(duel, depth) <= best.value
   best
 }
 
@@ -76,8 +106,15 @@ fn final_value(outcome: Outcome, waiter: Waiter, depth_left: Depth) -> Int {
 
 // Estimates how far ahead this waiter is in a duel that isn't over.
 fn standing(duel: Game, waiter: Waiter) -> Int {
+  claim result
+    == best_play.progress(duel, waiter) - best_play.progress(duel, best_play.other(waiter))
+
   var lead = 0
   for plate in 0..plate_count {
+    invariant lead == range_list(0, plate).sum(
+      done => best_play.dish_worth(duel, done) * if server_of(done) == waiter { 1 } else { -1 }
+    )
+
     value = plate_value(duel, plate)
     lead += if server_of(plate) == waiter { value } else { -value }
   }
@@ -86,6 +123,8 @@ fn standing(duel: Game, waiter: Waiter) -> Int {
 }
 
 fn plate_value(duel: Game, plate: game.Plate) -> Int {
+  claim result == best_play.dish_worth(duel, plate)
+
   if duel.is_served(plate) { return dish_value }
   if duel.is_right(2 * plate) or duel.is_right(2 * plate + 1) { half_dish_value } else { 0 }
 }

@@ -19,12 +19,41 @@ test "there's no chain once the duel is over" {
     == []
 }
 
-// Tries every chain, and skips none.
+// Tries every chain, skips none, and takes no value from the search. The higher the answer, the
+// better for the player, whoever is to move.
 fn plain_value(duel: Game, depth: Depth) -> Int {
-  if duel.outcome() is some(outcome) { return final_value(outcome, duel.to_move(), depth) }
-  if depth == 0 { return standing(duel, duel.to_move()) }
-  duel.legal_swaps().map(swap => -plain_value(duel.after(swap), depth - 1)).max()
-    else panic("the duel isn't over")
+  if duel.outcome() is some(outcome) {
+    return match outcome {
+      :won(:player) => 1000 + depth
+      :won(:rival) => -1000 - depth
+      :drawn => 0
+    }
+  }
+
+  if depth == 0 {
+    points = [0, 1, 2, 3, 4, 5].map(plate => {
+      right = [2 * plate, 2 * plate + 1].count(at => duel.menu[at] == duel.orders[at])
+      [0, 1, 10][right]
+    })
+
+    return points[..3].sum() - points[3..].sum()
+  }
+
+  values = duel.legal_swaps().map(swap => plain_value(duel.after(swap), depth - 1))
+  best = if duel.to_move() == :player { values.max() } else { values.min() }
+  best else panic("the duel isn't over")
+}
+
+fn check_best_chain(start: Game, depth: Depth) {
+  var duel = copy start
+  value = plain_value(duel, depth)
+  chain = best_chain(duel, depth)
+  for done, swap in chain {
+    duel.play(swap)
+    expect plain_value(duel, depth - done - 1) == value
+  }
+
+  expect chain.size == depth or duel.outcome() is not none
 }
 
 test "each swap of a chain is as good as any that a full search finds" (seed: u16, picks: [u8]) {
@@ -34,13 +63,11 @@ test "each swap of a chain is as good as any that a full search finds" (seed: u1
     if not swaps.is_empty() { duel.play(swaps[Int(pick) % swaps.size]) }
   }
 
-  chain = best_chain(duel, 3)
-  for done, swap in chain {
-    expect -plain_value(duel.after(swap), 2 - done) == plain_value(duel, 3 - done)
-    duel.play(swap)
-  }
+  for depth in 1..=3 { check_best_chain(duel, depth) }
+}
 
-  expect chain.size == 3 or duel.outcome() is not none
+test "so it is at five swaps ahead, with a dish captured by each waiter" {
+  check_best_chain(table_of("hot cake, bold pie, fed keen, ride dice, sweet ham, pink buck"), 5)
 }
 
 test "looking further ahead wins more duels" {

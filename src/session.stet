@@ -1,5 +1,6 @@
 // One sitting at the table. It turns each line that the player types into lines to print.
 import printf
+import ./best_play
 import ./game { Game, Place, Swap, is_allowed }
 import ./narration
 import ./search
@@ -57,12 +58,17 @@ spec fn named_swap(duel: Game, line: Str) -> Swap? {
   Swap { first: try place_of(duel, first), second: try place_of(duel, second) }
 }
 
-// A round is the player's swap and then one reply, unless the player's swap ends the duel.
-spec fn is_round(before: Game, swap: Swap, after: Game) -> Bool {
+// A round is the player's swap and then, unless that ends the duel, one reply that's as good as any
+// that the rival can see.
+spec fn is_round(before: Game, swap: Swap, rival: Rival, after: Game) -> Bool {
   if not is_allowed(before, swap) { return false }
   halfway = before.after(swap)
   if game.is_over(halfway) { return after == halfway }
-  any reply: Swap { is_allowed(halfway, reply) and after == halfway.after(reply) }
+  any reply: Swap {
+    is_allowed(halfway, reply)
+      and after == halfway.after(reply)
+      and best_play.is_best_swap(halfway, reply, rival.level.depth)
+  }
 }
 
 pub fn Session.new(take duel: Game, rival: Rival) -> Session {
@@ -82,7 +88,7 @@ pub fn Session.greeting(self) -> Text { "{rules}\n{commands}\n\n{@status()}" }
 pub fn Session.respond(edit self, line: Str) -> Text {
   // A line makes just the swap that it names and then one reply, or else leaves the duel as it was.
   claim if named_swap(old @duel, line) is some(swap) and is_allowed(old @duel, swap) {
-    is_round(old @duel, swap, @duel)
+    is_round(old @duel, swap, @rival, @duel)
   } else {
     @duel == old @duel
   }

@@ -1,0 +1,106 @@
+// What it means to play well, for the search's claims. None of this runs, and it shares no values
+// with the search.
+import ./game { Game, Plate, Swap, Waiter, captures, is_allowed, is_over }
+
+pub spec fn other(waiter: Waiter) -> Waiter {
+  if waiter == :player { :rival } else { :player }
+}
+
+pub spec fn lead(duel: Game, waiter: Waiter) -> Int {
+  captures(duel, waiter) - captures(duel, other(waiter))
+}
+
+// Counts 100 for a captured dish, and 10 for a dish with one word right.
+pub spec fn dish_worth(duel: Game, plate: Plate) -> Int {
+  opaque
+
+  claim 0 <= result <= 100
+
+  is_first_right = duel.menu[2 * plate] == duel.orders[2 * plate]
+  is_second_right = duel.menu[2 * plate + 1] == duel.orders[2 * plate + 1]
+  if is_first_right and is_second_right { return 100 }
+  if is_first_right or is_second_right { 10 } else { 0 }
+}
+
+pub spec fn progress(duel: Game, waiter: Waiter) -> Int {
+  first = if waiter == :player { 0 } else { 3 }
+  dish_worth(duel, first) + dish_worth(duel, first + 1) + dish_worth(duel, first + 2)
+}
+
+// What the waiter to move gets if both look `depth` swaps ahead, and try every swap.
+pub spec fn worth(duel: Game, depth: Size) -> Int {
+  opaque
+
+  decreases (depth, 1, 0)
+
+  waiter = duel.to_move()
+  if is_over(duel) { return lead(duel, waiter).sign() * (10_000 + depth) }
+  if depth == 0 {
+    return progress(duel, waiter) - progress(duel, other(waiter))
+  }
+
+  best_among(duel, game.all_swaps, depth - 1) else 0
+}
+
+// Returns the most that one of these swaps gets, or none if none of them is allowed.
+spec fn best_among(duel: Game, swaps: [Swap], depth_after: Size) -> Int? {
+  decreases (depth_after + 1, 0, swaps.size)
+
+  swap = swaps.last() else return none
+  rest = best_among(duel, swaps[..swaps.size - 1], depth_after)
+  if not is_allowed(duel, swap) { return rest }
+  value = -worth(duel.after(swap), depth_after)
+  max(value, rest else value)
+}
+
+proof fn best_among_is_the_best(duel: Game, swaps: [Swap], depth_after: Size) {
+  claim every swap in swaps {
+    if is_allowed(duel, swap) {
+      best_among(duel, swaps, depth_after) is some(best)
+        and -worth(duel.after(swap), depth_after) <= best
+    }
+  }
+
+  claim if best_among(duel, swaps, depth_after) is some(best) {
+    any swap in swaps {
+      is_allowed(duel, swap) and -worth(duel.after(swap), depth_after) == best
+    }
+  }
+
+  if swaps.size > 0 {
+    best_among_is_the_best(duel, swaps[..swaps.size - 1], depth_after)
+  }
+}
+
+pub proof fn worth_is_the_best(duel: Game, depth: Size) {
+  require depth > 0 and not is_over(duel)
+  claim every swap: Swap {
+    if is_allowed(duel, swap) { -worth(duel.after(swap), depth - 1) <= worth(duel, depth) }
+  }
+
+  claim any swap: Swap { is_best_swap(duel, swap, depth) }
+
+  best_among_is_the_best(duel, game.all_swaps, depth - 1)
+  spec best = best_among(duel, game.all_swaps, depth - 1)
+  prove every swap: Swap {
+    if is_allowed(duel, swap) {
+      best is some(most) and -worth(duel.after(swap), depth - 1) <= most
+    }
+  } by {
+    game.is_among_all_swaps(duel, swap)
+  }
+
+  prove best is some(most) and worth(duel, depth) == most
+}
+
+pub spec fn is_best_swap(duel: Game, swap: Swap, depth: Size) -> Bool {
+  depth > 0 and is_allowed(duel, swap) and -worth(duel.after(swap), depth - 1) == worth(duel, depth)
+}
+
+// Each waiter in turn makes a best swap, until `depth` are made or the duel is over.
+pub spec fn is_best_chain(duel: Game, swaps: [Swap], depth: Size) -> Bool {
+  decreases swaps.size
+
+  swap = swaps.first() else return depth == 0 or is_over(duel)
+  is_best_swap(duel, swap, depth) and is_best_chain(duel.after(swap), swaps[1..], depth - 1)
+}
