@@ -104,3 +104,81 @@ pub spec fn is_best_chain(duel: Game, swaps: [Swap], depth: Size) -> Bool {
   swap = swaps.first() else return depth == 0 or is_over(duel)
   is_best_swap(duel, swap, depth) and is_best_chain(duel.after(swap), swaps[1..], depth - 1)
 }
+
+// Whether this waiter can be sure to have won after at most `swaps` more, whatever the other does.
+// It has no values in it, so a mistake in those above would show as a disagreement with it.
+pub spec fn can_force_win(duel: Game, waiter: Waiter, swaps: Size) -> Bool {
+  opaque
+
+  decreases swaps
+
+  if is_over(duel) { return lead(duel, waiter) > 0 }
+  if swaps == 0 { return false }
+  if duel.to_move() == waiter {
+    any swap: Swap {
+      is_allowed(duel, swap) and can_force_win(duel.after(swap), waiter, swaps - 1)
+    }
+  } else {
+    every swap: Swap {
+      if is_allowed(duel, swap) { can_force_win(duel.after(swap), waiter, swaps - 1) }
+    }
+  }
+}
+
+proof fn worth_shows_wins(duel: Game, waiter: Waiter, depth: Size, swaps: Size) {
+  require swaps <= depth
+  decreases swaps
+  claim can_force_win(duel, waiter, swaps)
+    == (worth_to(waiter, duel, depth) >= 10_000 + depth - swaps)
+
+  if is_over(duel) { return }
+  if swaps == 0 {
+    worth_is_bounded(duel, depth)
+    return
+  }
+
+  worth_is_the_best(duel, depth)
+  prove every swap: Swap {
+    if is_allowed(duel, swap) {
+      can_force_win(duel.after(swap), waiter, swaps - 1)
+        == (worth_to(waiter, duel.after(swap), depth - 1) >= 10_000 + depth - swaps)
+    }
+  } by {
+    worth_shows_wins(duel.after(swap), waiter, depth - 1, swaps - 1)
+  }
+}
+
+spec fn worth_to(waiter: Waiter, duel: Game, depth: Size) -> Int {
+  if duel.to_move() == waiter { worth(duel, depth) } else { -worth(duel, depth) }
+}
+
+proof fn worth_is_bounded(duel: Game, depth: Size) {
+  decreases depth
+  claim worth(duel, depth).abs() <= 10_000 + depth
+  claim if not is_over(duel) { worth(duel, depth).abs() < 10_000 + depth }
+
+  if is_over(duel) or depth == 0 { return }
+  worth_is_the_best(duel, depth)
+  prove every swap: Swap {
+    if is_allowed(duel, swap) { worth(duel.after(swap), depth - 1).abs() < 10_000 + depth }
+  } by {
+    worth_is_bounded(duel.after(swap), depth - 1)
+  }
+}
+
+// A best swap never lets a win that's in sight slip or wait, and never causes or hastens a loss.
+pub proof fn best_swap_is_no_blunder(duel: Game, swap: Swap, depth: Size, swaps: Size) {
+  require is_best_swap(duel, swap, depth) and 1 <= swaps <= depth
+  claim if can_force_win(duel, duel.to_move(), swaps) {
+    can_force_win(duel.after(swap), duel.to_move(), swaps - 1)
+  }
+
+  claim if can_force_win(duel.after(swap), other(duel.to_move()), swaps - 1) {
+    can_force_win(duel, other(duel.to_move()), swaps)
+  }
+
+  worth_shows_wins(duel, :player, depth, swaps)
+  worth_shows_wins(duel, :rival, depth, swaps)
+  worth_shows_wins(duel.after(swap), :player, depth - 1, swaps - 1)
+  worth_shows_wins(duel.after(swap), :rival, depth - 1, swaps - 1)
+}

@@ -1,5 +1,5 @@
 import ./deal { deal }
-import ./tables { play, table_of }
+import ./tables { can_force_win, play, table_of }
 
 fn sample() -> Session {
   duel = table_of("cot hake, bold pie, red keen, ride dice, sweet ram, pink buck")
@@ -21,6 +21,47 @@ test "the rival prints a menu for each swap in his chain" {
   menu = sitting.duel.menu
   lines = sitting.respond("{menu[swap.first].spelling()} {menu[swap.second].spelling()}").lines()
   expect lines.count(line => line.count(", ") >= 4) == 1 + level.depth
+}
+
+// Returns the duel after the player has typed this line, and the rival has replied.
+fn after_round(dishes: Str, line: Str, level: Level) -> Game {
+  var sitting = Session.new(table_of(dishes), Rival { level })
+  _ = sitting.respond(line)
+  expect sitting.duel.earlier.size == 2
+  sitting.duel
+}
+
+test "the waiter sees a win that the trainee misses" {
+  dishes = "bot hake, cold fry, head dean, pied rice, sweet cam, pink ruck"
+  expect can_force_win(after_round(dishes, "bot pied", :waiter), :rival, 2)
+  expect not can_force_win(after_round(dishes, "bot pied", :trainee), :rival, 4)
+}
+
+test "the maitre sees a win that the waiter misses" {
+  dishes = "bot cake, hold pie, head dean, fried rice, sweet cam, rink puck"
+  expect can_force_win(after_round(dishes, "bot hold", :maitre), :rival, 4)
+  expect not can_force_win(after_round(dishes, "bot hold", :waiter), :rival, 4)
+}
+
+test "the maitre sees a loss that the waiter walks into" {
+  dishes = "rot cake, bold high, head keen, fried dice, peat swam, rink puck"
+  expect can_force_win(after_round(dishes, "rot head", :waiter), :player, 3)
+  expect not can_force_win(after_round(dishes, "rot head", :maitre), :player, 4)
+}
+
+// The trainee's swap looks the most promising, so it's the first that the maitre tries.
+test "the maitre takes the sooner of two wins" {
+  dishes = "pot hake, cold fry, bed dean, hide rice, sweet cam, rink puck"
+  slower = after_round(dishes, "pot cold", :trainee)
+  expect can_force_win(slower, :rival, 4) and not can_force_win(slower, :rival, 2)
+  expect can_force_win(after_round(dishes, "pot cold", :maitre), :rival, 2)
+}
+
+test "the maitre puts off a loss that he can't avoid" {
+  dishes = "rot cake, hold high, red bean, fried dice, sweet cam, pink puck"
+  expect can_force_win(after_round(dishes, "rot pink", :trainee), :player, 1)
+  later = after_round(dishes, "rot pink", :maitre)
+  expect can_force_win(later, :player, 3) and not can_force_win(later, :player, 2)
 }
 
 test "a winning swap ends the sitting, with no reply" {

@@ -1,5 +1,5 @@
 // Helpers that let tests set a table and play on it in words.
-import ./game { Game, Menu, Swap, word_count }
+import ./game { Game, Menu, Swap, Waiter, word_count }
 import ./vocabulary { Word }
 
 pub fn word(spelling: Str) -> Word {
@@ -29,3 +29,14 @@ pub fn swap_of(duel: Game, first: Str, second: Str) -> Swap {
 }
 
 pub fn play(edit duel: Game, first: Str, second: Str) { duel.play(swap_of(duel, first, second)) }
+
+// Whether this waiter can be sure to have won after at most `swaps` more. It tries every chain.
+pub fn can_force_win(duel: Game, waiter: Waiter, swaps: Int) -> Bool {
+  if duel.outcome() is some(outcome) { return outcome == :won(waiter) }
+  if swaps == 0 { return false }
+  if duel.to_move() == waiter {
+    duel.legal_swaps().any(swap => can_force_win(duel.after(swap), waiter, swaps - 1))
+  } else {
+    duel.legal_swaps().all(swap => can_force_win(duel.after(swap), waiter, swaps - 1))
+  }
+}
