@@ -1,6 +1,6 @@
 // Sets a table by taking the diners' orders, and spoonerizing them until nothing is right.
 import random
-import ./game { Game, Menu, all_swaps, plate_count, swapped, word_count }
+import ./game { Game, Menu, Swap, all_swaps, plate_count, swapped, word_count }
 import ./vocabulary { Word }
 
 // An order is one style and one food.
@@ -27,15 +27,32 @@ fn listed_words(spellings: Str) -> List<Word> {
   spellings.words().map(spelling => vocabulary.find(spelling) else panic("not in the vocabulary"))
 }
 
+spec fn has_different_endings(words: [Word]) -> Bool {
+  every i in 0..words.size {
+    every j in 0..i { words[i].ending != words[j].ending }
+  }
+}
+
 // The same seed always gives the same table.
 pub fn deal(seed: Int) -> Game {
-  claim result.to_move() == :player
+  claim result.earlier.is_empty()
+  claim game.has_same_sounds(result.orders, result.menu)
+  claim has_different_endings(result.menu)
+  claim every place in 0..word_count { result.menu[place] != result.orders[place] }
+  claim result.legal_swaps().size >= 12
+  claim every swap: Swap {
+    if game.is_allowed(result, swap) {
+      game.captures(result.after(swap), :player) + game.captures(result.after(swap), :rival) == 0
+    }
+  }
 
   var rng = random.new(seed)
   loop {
     orders = take_orders(edit rng)
     var menu = orders
     for _ in 0..max_scrambling_swaps {
+      invariant game.has_same_sounds(orders, menu)
+
       menu = rng.choice(spoonerisms(menu)) else break
       duel = Game.start(orders, menu) else panic("scrambling made an unlisted word")
       if is_good_start(duel) { return duel }
@@ -46,14 +63,23 @@ pub fn deal(seed: Int) -> Game {
 // No two words share an ending. So a dish can only ever match its own order, and no word can be on
 // the table twice, which lets a player name one by its spelling.
 fn take_orders(edit rng: random.Rng) -> Menu {
+  claim has_different_endings(result)
+
   var words = List<Word>()
-  for _ in 0..plate_count {
+  for plate in 0..plate_count {
+    invariant words.size == 2 * plate and has_different_endings(words)
+
     words.push(pick_new_ending(edit rng, styles, words))
     words.push(pick_new_ending(edit rng, foods, words))
   }
 
   var orders = [words[0]; word_count]
-  for place, word in words { orders[place] = word }
+  for place, word in words {
+    invariant every done in 0..place { orders[done] == words[done] }
+
+    orders[place] = word
+  }
+
   orders
 }
 
@@ -64,6 +90,8 @@ fn pick_new_ending(edit rng: random.Rng, choices: [Word], taken: [Word]) -> Word
 
 // Returns the menus of listed words that are one swap away.
 fn spoonerisms(menu: Menu) -> List<Menu> {
+  claim every next in result { game.has_same_sounds(menu, next) }
+
   all_swaps
     .map(swap => swapped(menu, swap))
     .filter(next => next != menu and next.all(word => word.is_listed()))
@@ -71,6 +99,24 @@ fn spoonerisms(menu: Menu) -> List<Menu> {
 
 // Every word is wrong, there's plenty to do, and the first swap can't capture anything.
 fn is_good_start(duel: Game) -> Bool {
+  claim if result {
+    every swap: Swap {
+      if game.is_allowed(duel, swap) {
+        game.captures(duel.after(swap), :player) + game.captures(duel.after(swap), :rival) == 0
+      }
+    }
+  }
+
+  prove every swap: Swap {
+    if game.is_allowed(duel, swap) {
+      game.in_order(swap).first < game.in_order(swap).second
+        and game.is_allowed(duel, game.in_order(swap))
+        and duel.after(game.in_order(swap)) == duel.after(swap)
+    }
+  } by {
+    game.is_among_all_swaps(duel, swap)
+  }
+
   for place in 0..word_count {
     if duel.is_right(place) { return false }
   }

@@ -42,7 +42,7 @@ pub type Game {
   claim @earlier.size <= 40
 
 // Each ending is where it was, and each opening is there as many times as it was.
-spec fn has_same_sounds(a: Menu, b: Menu) -> Bool {
+pub spec fn has_same_sounds(a: Menu, b: Menu) -> Bool {
   (every place in 0..word_count { a[place].ending == b[place].ending }) and every sound: u8 {
     a.count(word => word.opening == sound) == b.count(word => word.opening == sound)
   }
@@ -91,6 +91,11 @@ pub spec fn is_allowed_chain(duel: Game, swaps: [Swap]) -> Bool {
 
 // Returns none unless every word is listed.
 pub fn Game.start(orders: Menu, menu: Menu) -> Game? {
+  claim (result is not none) == menu.all(word => word.is_listed())
+  claim if result is some(duel) {
+    duel.orders == orders and duel.menu == menu and duel.earlier.is_empty()
+  }
+
   if not menu.all(word => word.is_listed()) { return none }
   Game { orders, menu, earlier: [] }
 }
