@@ -17,6 +17,8 @@
 4. The computer plays by my rules and with my words, and always moves when it can.
 5. A dish is captured just when it matches its order, and nobody can take it back.
 6. Every duel ends, and whoever has captured more dishes wins it.
+7. A table's number always gives the same dishes and orders, since players pass it on. A new word in
+   the vocabulary can change which table a number gives.
 
 ## Other rules that a player would notice
 - The player always moves first, and nobody may pass.

@@ -1,3 +1,7 @@
+import codec
+import sha256
+import ./tables { dishes_of }
+
 test "a table has the orders' own sounds, with every word wrong" (seed: Int) {
   duel = deal(seed)
   expect duel.menu.map(word => word.ending) == duel.orders.map(word => word.ending)
@@ -18,6 +22,39 @@ test "the player starts, with a dozen swaps to choose from and no capture" (seed
 test "a seed names a table" {
   expect deal(7) == deal(7)
   expect deal(7).orders != deal(8).orders
+}
+
+fn in_words(seed: Int) -> Text {
+  duel = deal(seed)
+  "{dishes_of(duel.menu)}\n{dishes_of(duel.orders)}\n"
+}
+
+// Players pass these numbers on. Adding a word, or changing the order of the styles, the foods or
+// `all_swaps`, can deal other tables. So if either test below fails, don't just copy in new values.
+test "a number gives the dishes and orders that it always has" {
+  expect in_words(0).lines() == [
+    "pleat chum, praised tab, boast wean, ripped cart, swilled glam, crime hail",
+    "sweet plum, glazed crab, roast bean, whipped tart, chilled ham, prime kale",
+  ]
+  expect in_words(999_999).lines() == [
+    "glued hole, slaked dime, blight luck, boast law, braised runny, lack reek",
+    "brewed roll, baked lime, light duck, roast slaw, glazed honey, black leek",
+  ]
+  expect in_words(-1).lines() == [
+    "yard ram, bluffed line, wheat chap, bright stout, swilled dead, track grow",
+    "charred yam, stuffed wine, sweet wrap, light trout, grilled bread, black dough",
+  ]
+  expect in_words(Int.max_value()).lines() == [
+    "schemed swear, teat sprig, crypt pate, croaked bout, broiled dab, fazed smart",
+    "creamed pear, sweet fig, dipped skate, smoked sprout, boiled crab, braised tart",
+  ]
+}
+
+test "so do 200 numbers from across the range of random tables" {
+  var text = ""
+  for seed in 0..1_000_000 by 5000 { text.add(in_words(seed)) }
+  expect codec.hex(sha256.sha256(text))
+    == "b8e2377f0efc6c5f27414e3fd43c98edba65118f2ad1329f36f79922616d76ff"
 }
 
 test "every ending in the vocabulary can come to the table" {

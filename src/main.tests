@@ -28,6 +28,25 @@ test "a random table can be played again by its number" with scenarios {
   })
 }
 
+test "table 4 plays as README.md shows" with scenarios {
+  with_tool(() => {
+    shown = """
+      You swap treat swilled -> sweet trilled.
+        Menu: sweet craw, slack tail, trilled chart, hazed snout, reamed brash, dosed blow
+      Gaston swaps hazed brash -> braised hash.
+        Menu: sweet craw, slack tail, trilled chart, braised snout, reamed hash, dosed blow
+        A diner peers at the reamed hash and asks for the manager.
+      He mutters the chain he has in mind:
+        you: craw slack -> slaw crack (sweet slaw for you)
+          sweet slaw, crack tail, trilled chart, braised snout, reamed hash, dosed blow
+        Gaston: crack reamed -> rack creamed (creamed hash for Gaston)
+          rack tail, trilled chart, braised snout, creamed hash, dosed blow
+      """
+    expect run_command("--table 4", input: "treat swilled\n").stdout
+      .contains("\n\n{shown}\n\nRound 2 of 20.")
+  })
+}
+
 test "with a poker face, the rival makes the same swap and hides his chain" with scenarios {
   with_tool(() => {
     open = run_command("--table 4", input: "treat swilled\n").stdout

@@ -14,6 +14,10 @@ pub fn menu_of(dishes: Str) -> Menu {
   menu
 }
 
+pub fn dishes_of(menu: Menu) -> Text {
+  menu.chunks(2).map(dish => "{dish[0].spelling()} {dish[1].spelling()}").join(", ")
+}
+
 // The first three are the player's to serve, and the rest are the rival's.
 pub const sample_orders = "hot cake, cold pie, red bean, fried rice, sweet ham, pink duck"
 
