@@ -50,3 +50,73 @@ test "two sounds make a word just when the list says so" {
     }
   }
 }
+
+// The rest of this file works out each word's sounds a second way, from its spelling.
+
+// Splits a spelling before its first vowel sound, as in "squ" and "are".
+fn split_spelling(spelling: Str) -> (Str, Str) {
+  var size = spelling.find_in(ascii_set("aeiouy")) else spelling.size
+  if spelling.starts_with("y") or spelling[..size].ends_with("q") { size += 1 }
+  (spelling[..size], spelling[size..])
+}
+
+// Returns the sound that these letters usually make at the start of a word.
+fn usual_opening(letters: Str) -> Text {
+  match letters {
+    "ch" => "ch"
+    "gh" => "g"
+    "gn" | "kn" => "n"
+    "phr" => "fr"
+    "rh" | "wr" => "r"
+    "sch" => "sk"
+    "wh" => "w"
+    else => letters.replace("c", "k").replace("qu", "kw")
+  }
+}
+
+const irregular_entries = "sh:chic j:gee j:gene s:scene t:thyme t:two h:who y:ewe y:use"
+
+// Each ending, and how it's spelled in the words that don't spell it as its heading does.
+const other_spellings = """
+  -ack ak aque, -ail ale aille eil, -ain ane eign ein, -air ear are ayer, -ake eak, -am amb,
+  -app ap, -ape epe, -ard arred uard, -art eart, -ate ait eight eat aight, -azed aised ased,
+  -each eech, -eamed eemed emed, -ed ead aid, -ee ie ea e ey i, -eek eak ique ic iek, -eel eal iel,
+  -een ean ene, -eer ear ere ier eir, -eet eat, -eeze ees eese eas eys ease is eaze, -elly eli,
+  -erry ery, -ickle ickel, -ide yed ied uide, -illed uild, -ime imb yme, -ine ign ein, -ink inc,
+  -ipped ypt ipt, -ite ight eight, -oast osed ost ossed, -ock ok, -od ad, -oh eau ow ough oe o ew,
+  -oked oaked, -old oled olled, -ole owl oll oal, -oo ue ew o u oup oux oe ewe, -oodle udel,
+  -oop upe oup, -oose euce uice ousse uce use, -op ap, -opped apped, -orn ourn, -ot at att acht,
+  -out oubt ought, -ower our, -own oun, -ude ooed ewed ood ued ewd, -uffed oughed uft, -um umb ome,
+  -un one on, -unny oney, -ut utt, -ye uy y igh ie
+  """
+
+fn can_spell(ending: Str, letters: Str) -> Bool {
+  letters == ending or other_spellings.split(',').any(group => {
+    group.words().first() == "-{ending}" and group.words().has(letters)
+  })
+}
+
+// Returns the words of a list whose spelling doesn't suit the sounds that they're filed under.
+fn misfiled(parsed: Vocabulary) -> List<Text> {
+  parsed.spellings.filter_map((listed, spelling) => {
+    (start, rest) = split_spelling(spelling)
+    opening = match irregular_entries.words().first_where(entry => entry.ends_with(":{spelling}")) {
+      some(entry) => "{entry.cut(':').0}"
+      none => usual_opening(start)
+    }
+
+    is_right =
+      parsed.openings[listed.opening] == opening and can_spell(parsed.endings[listed.ending], rest)
+    if is_right { none } else { copy spelling }
+  })
+}
+
+test "each word is filed under the sounds that its spelling suggests" {
+  expect misfiled(vocabulary) == []
+}
+
+test "a word under the wrong opening or the wrong ending would be noticed" {
+  expect misfiled(parse("-air b:pear sk:scare c:care s:stair")) == ["pear", "care", "stair"]
+  expect misfiled(parse("-eek ch:chic sh:cheek p:peak")) == ["chic", "cheek"]
+  expect misfiled(parse("-ick p:pickle t:tick\n-ail t:tear")) == ["pickle", "tear"]
+}
