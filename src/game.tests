@@ -1,4 +1,4 @@
-import ./tables { menu_of, play, swap_of, table_of, word }
+import ./tables { menu_of, play, quiet_swap, swap_of, table_of, word }
 
 // No dish matches its order, and several are one swap away.
 fn sample() -> Game {
@@ -76,12 +76,7 @@ test "the kitchen closes after twenty rounds" {
   var duel = sample()
   for _ in 0..40 {
     expect duel.outcome() is none
-    quiet = duel.legal_swaps().first_where(swap => {
-      next = duel.after(swap)
-      next.score(:player) + next.score(:rival) == 0
-    })
-
-    duel.play(quiet else panic("no quiet swap"))
+    duel.play(quiet_swap(duel))
   }
 
   expect duel.outcome() == :drawn

@@ -56,6 +56,28 @@ test "with a poker face, the rival makes the same swap and hides his chain" with
   })
 }
 
+test "it exits with 1 if its output is closed in the middle of a duel" with scenarios {
+  with_tool(() => {
+    process = start_command("--table 4")
+    expect becomes_true(1s, () => process.stdout().contains("Your swap?"))
+    process.close_output()
+    process.type_text("treat swilled\n")
+    expect process.wait_for_exit(1s) == 1
+    expect process.stderr() == "waiters: \"standard output\": it's closed\n"
+  })
+}
+
+test "--level sets how long the rival's chain is" with scenarios {
+  (level, muttered) = each(("trainee", 0), ("waiter", 2), ("maitre", 4))
+  with_tool(() => {
+    output = run_command("--table 4 --level {level}", input: "treat swilled\n").stdout
+    lines = output.lines()
+    expect lines[0] == "THE SPOONERISM WAITERS: table 4, against Gaston the {level}"
+    expect lines.count(line => line.starts_with("  you: ") or line.starts_with("  Gaston: "))
+      == muttered
+  })
+}
+
 test "a wrong option exits with 2" with scenarios {
   with_tool(() => {
     expect run_command(each("--level chef", "--table x", "extra")).exit_code == 2

@@ -33,6 +33,15 @@ test "a dish for the other waiter is told as a gift" {
     == "  A gift! Gaston smirks, and serves the sweet ham!"
 }
 
+test "the rival's swap can capture a dish, or be a gift" {
+  var duel = sample()
+  play(edit duel, "pie", "ride")
+  expect move(duel, swap_of(duel, "hake", "ram")).lines()[2..]
+    == ["  Gaston captures and serves the sweet ham!"]
+  expect move(duel, swap_of(duel, "cot", "hake")).lines()[2..]
+    == ["  A gift! Gaston winces as you serve the hot cake!"]
+}
+
 test "a diner remarks on the rival's new dish" {
   var duel = sample()
   play(edit duel, "cot", "hake")
@@ -62,4 +71,12 @@ test "the ending says why the duel is over, and who won" {
   stuck = table_of("rot rake, rolled rye, red queen, ride rice, sweet ham, rink ruck")
   expect ending(stuck, :won(:rival))
     .starts_with("No swap is left. Served: you 0, Gaston 1.\nGaston wins.")
+}
+
+test "two dishes each are told as a draw" {
+  tied = table_of("hot cake, cold pie, red keen, fried rice, sweet ram, pink duck")
+  expect ending(tied, :drawn).lines() == [
+    "Service is over. Served: you 2, Gaston 2.",
+    "It's a draw. You hake shands, and split the tips.",
+  ]
 }

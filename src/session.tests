@@ -1,9 +1,13 @@
 import ./deal { deal }
-import ./tables { can_force_win, play, table_of }
+import ./tables { can_force_win, dishes_of, play, quiet_swap, swap_of, table_of }
 
 fn sample() -> Session {
   duel = table_of("cot hake, bold pie, red keen, ride dice, sweet ram, pink buck")
   Session.new(duel, Rival { level: :waiter })
+}
+
+fn line_for(duel: Game, swap: Swap) -> Text {
+  "{duel.menu[swap.first].spelling()} {duel.menu[swap.second].spelling()}"
 }
 
 test "a swap may be typed in several ways, and the rival answers it" {
@@ -17,9 +21,7 @@ test "a swap may be typed in several ways, and the rival answers it" {
 test "the rival prints a menu for each swap in his chain" {
   level = each(Level.all)
   var sitting = Session.new(deal(1), Rival { level })
-  swap = sitting.duel.legal_swaps()[0]
-  menu = sitting.duel.menu
-  lines = sitting.respond("{menu[swap.first].spelling()} {menu[swap.second].spelling()}").lines()
+  lines = sitting.respond(line_for(sitting.duel, sitting.duel.legal_swaps()[0])).lines()
   expect lines.count(line => line.count(", ") >= 4) == 1 + level.depth
 }
 
@@ -67,8 +69,67 @@ test "the maitre puts off a loss that he can't avoid" {
 test "a winning swap ends the sitting, with no reply" {
   var sitting = sample()
   answer = sitting.respond("bold keen")
+  expect answer.contains("\nService is over. Served: you 2, Gaston 0.\n")
   expect answer.contains("You win!") and not answer.contains("Gaston swaps")
   expect sitting.is_over()
+}
+
+test "the kitchen closes after the rival's swap in round 20, and one dish then wins" {
+  var duel = sample().duel
+  for _ in 0..38 { duel.play(quiet_swap(duel)) }
+  var sitting = Session.new(duel, Rival { level: :maitre })
+  expect sitting.respond("table").starts_with("Round 20 of 20.") and not sitting.is_over()
+
+  lines = sitting.respond(line_for(duel, quiet_swap(duel))).lines()
+  expect lines.count(line => line.starts_with("Gaston swaps")) == 1
+  expect lines.count(line => line.starts_with("  Gaston captures and serves")) == 1
+  expect lines.last_items(2) == [
+    "The kitchen is closing. Served: you 0, Gaston 1.",
+    "Gaston wins. \"Let me sew you to your sheet,\" he purrs.",
+  ]
+  expect sitting.is_over()
+}
+
+// Makes the swap in a line such as "You swap cot hake -> hot cake.", and checks the rest of that
+// line and the menu that's printed below it.
+fn follow(edit duel: Game, line: Str, menu_line: Str) {
+  (before, some(after)) = line.cut_text(" -> ") else panic("not a swap")
+  [first, second] = before.words().list().last_items(2) else panic("not two words")
+  swap = swap_of(duel, first, second)
+  in_play = [0, 1, 2, 3, 4, 5].filter(plate => not duel.is_served(plate))
+  duel.play(swap)
+  expect after.trim_suffix(".").cut_text(" (").0 == line_for(duel, swap)
+  dishes = dishes_of(duel.menu)
+  expect menu_line.trim().trim_prefix("Menu: ")
+    == in_play.map(plate => dishes.split_text(", ").list()[plate]).join(", ")
+}
+
+test "the swaps and menus that are printed are those that are played" (seed: u16, picks: [u8]) {
+  var sitting = Session.new(deal(seed), Rival { level: :waiter })
+  var followed = deal(seed)
+  for pick in picks {
+    if sitting.is_over() { return }
+    swaps = followed.legal_swaps()
+    lines = sitting.respond(line_for(followed, swaps[Int(pick) % swaps.size])).lines()
+    for at, line in lines {
+      if line.starts_with(
+        if followed.to_move() == :player { "You swap " } else { "Gaston swaps " }
+      ) {
+        follow(edit followed, line, lines[at + 1])
+      }
+    }
+
+    expect followed == sitting.duel
+
+    // The chain that he mutters can be played from here.
+    var imagined = copy followed
+    for at, line in lines {
+      if line.starts_with("  you: ") or line.starts_with("  Gaston: ") {
+        expect line.starts_with("  you: ") == (imagined.to_move() == :player)
+        follow(edit imagined, line, lines[at + 1])
+      }
+    }
+  }
 }
 
 test "a refused swap is explained, and costs no turn" {

@@ -34,6 +34,16 @@ pub fn swap_of(duel: Game, first: Str, second: Str) -> Swap {
 
 pub fn play(edit duel: Game, first: Str, second: Str) { duel.play(swap_of(duel, first, second)) }
 
+// Returns an allowed swap that leaves both waiters with no dish.
+pub fn quiet_swap(duel: Game) -> Swap {
+  quiet = duel.legal_swaps().first_where(swap => {
+    next = duel.after(swap)
+    next.score(:player) + next.score(:rival) == 0
+  })
+
+  quiet else panic("no quiet swap")
+}
+
 // Whether this waiter can be sure to have won after at most `swaps` more. It tries every chain.
 pub fn can_force_win(duel: Game, waiter: Waiter, swaps: Int) -> Bool {
   if duel.outcome() is some(outcome) { return outcome == :won(waiter) }

@@ -11,3 +11,14 @@ grep -q -- '--level' out
 grep -q 'on the table\.$' out
 grep -q '^Type two words' out
 tail -n 1 out | grep -q 'Nood gight'
+
+# Input that can't be read, and output that can't be written, each exit with 1 and say why.
+code=0
+"$PROGRAM" --table 1 < . > out 2> err || code=$?
+[ "$code" -eq 1 ]
+grep -q '^waiters: "standard input"' err
+
+code=0
+"$PROGRAM" --table 1 < /dev/null >&- 2> err || code=$?
+[ "$code" -eq 1 ]
+grep -q '^waiters: "standard output"' err
