@@ -29,8 +29,9 @@ pub type Game {
   pub readonly menu: Menu,
   pub readonly earlier: List<Menu>,
 }
-  // Only listed words are ever on the table, whoever has been swapping.
+  // Only listed words are ever on the table or in an order, whoever has been swapping.
   claim every place in 0..word_count { @menu[place].is_listed() }
+  claim every place in 0..word_count { @orders[place].is_listed() }
   // No table comes twice.
   claim not @earlier.has(@menu)
   claim every i in 0..@earlier.size {
@@ -91,12 +92,13 @@ pub spec fn is_allowed_chain(duel: Game, swaps: [Swap]) -> Bool {
 
 // Returns none unless every word is listed.
 pub fn Game.start(orders: Menu, menu: Menu) -> Game? {
-  claim (result is not none) == menu.all(word => word.is_listed())
+  claim (result is not none)
+    == (menu.all(word => word.is_listed()) and orders.all(word => word.is_listed()))
   claim if result is some(duel) {
     duel.orders == orders and duel.menu == menu and duel.earlier.is_empty()
   }
 
-  if not menu.all(word => word.is_listed()) { return none }
+  if not [orders, menu].all(words => words.all(word => word.is_listed())) { return none }
   Game { orders, menu, earlier: [] }
 }
 

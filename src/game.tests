@@ -86,4 +86,5 @@ test "a table with an unlisted word can't be set" {
   var menu = sample().menu
   menu[11] = word("buck").with_opening_of(word("hake"))
   expect Game.start(sample().orders, menu) is none
+  expect Game.start(menu, sample().menu) is none
 }

@@ -25,6 +25,8 @@ table name_of(waiter: Waiter) -> Str {
 }
 
 fn dish(menu: Menu, plate: Plate) -> Text {
+  proved require every word in menu { word.is_listed() }
+
   "{menu[2 * plate].spelling()} {menu[2 * plate + 1].spelling()}"
 }
 

@@ -24,6 +24,8 @@ pub fn best_chain(duel: Game, depth: Depth) -> List<Swap> {
 
   // Each is as good as any that a search that skips nothing would find.
   claim is_best_chain(duel, result, depth)
+  claim terminates
+  claim never panics except ["deep recursion"]
 
   search(duel, depth, -beyond_any_value, beyond_any_value).swaps
 }

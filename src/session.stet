@@ -93,6 +93,7 @@ pub fn Session.respond(edit self, line: Str) -> Text {
     @duel == old @duel
   }
 
+  claim terminates
   claim @rival == old @rival
   claim @has_quit == (old @has_quit or parse(line) is :quit)
 

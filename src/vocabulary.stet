@@ -55,6 +55,8 @@ pub fn Word.with_opening_of(self, other: Word) -> Word {
 }
 
 pub fn Word.spelling(self) -> Text {
+  proved require @is_listed()
+
   vocabulary.spellings.get(self) else panic("only a listed word has a spelling")
 }
 
