@@ -89,8 +89,6 @@ pub proof fn worth_is_the_best(duel: Game, depth: Size) {
   } by {
     game.is_among_all_swaps(duel, swap)
   }
-
-  prove best is some(most) and worth(duel, depth) == most
 }
 
 pub spec fn is_best_swap(duel: Game, swap: Swap, depth: Size) -> Bool {

@@ -33,6 +33,14 @@ spec fn has_different_endings(words: [Word]) -> Bool {
   }
 }
 
+spec fn has_no_capture_in_reach(duel: Game) -> Bool {
+  every swap: Swap {
+    if game.is_allowed(duel, swap) {
+      game.captures(duel.after(swap), :player) + game.captures(duel.after(swap), :rival) == 0
+    }
+  }
+}
+
 // The same seed always gives the same table.
 pub fn deal(seed: Int) -> Game {
   claim result.earlier.is_empty()
@@ -40,11 +48,7 @@ pub fn deal(seed: Int) -> Game {
   claim has_different_endings(result.menu)
   claim every place in 0..word_count { result.menu[place] != result.orders[place] }
   claim result.legal_swaps().size >= 12
-  claim every swap: Swap {
-    if game.is_allowed(result, swap) {
-      game.captures(result.after(swap), :player) + game.captures(result.after(swap), :rival) == 0
-    }
-  }
+  claim has_no_capture_in_reach(result)
 
   var rng = random.new(seed)
   loop {
@@ -74,12 +78,7 @@ fn take_orders(edit rng: random.Rng) -> Menu {
   }
 
   var orders = [words[0]; word_count]
-  for place, word in words {
-    invariant every done in 0..place { orders[done] == words[done] }
-
-    orders[place] = word
-  }
-
+  for place, word in words { orders[place] = word }
   orders
 }
 
@@ -99,13 +98,7 @@ fn spoonerisms(menu: Menu) -> List<Menu> {
 
 // Every word is wrong, there's plenty to do, and the first swap can't capture anything.
 fn is_good_start(duel: Game) -> Bool {
-  claim if result {
-    every swap: Swap {
-      if game.is_allowed(duel, swap) {
-        game.captures(duel.after(swap), :player) + game.captures(duel.after(swap), :rival) == 0
-      }
-    }
-  }
+  claim if result { has_no_capture_in_reach(duel) }
 
   prove every swap: Swap {
     if game.is_allowed(duel, swap) {

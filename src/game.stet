@@ -170,7 +170,6 @@ pub proof fn is_among_all_swaps(duel: Game, swap: Swap) {
   claim is_allowed(duel, in_order(swap)) and duel.after(in_order(swap)) == duel.after(swap)
 
   all_swaps_is_complete()
-  allowed_either_way(duel, swap)
 }
 
 // The player moves first, and then they take turns.

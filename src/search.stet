@@ -24,6 +24,7 @@ pub fn best_chain(duel: Game, depth: Depth) -> List<Swap> {
 
   // Each is as good as any that a search that skips nothing would find.
   claim is_best_chain(duel, result, depth)
+
   claim terminates
   claim never panics except ["deep recursion"]
 
@@ -62,7 +63,6 @@ fn search(duel: Game, depth: Depth, floor: Int, ceiling: Int) -> Chain {
       best.value.abs() < beyond_any_value
     }
 
-    invariant best.value < ceiling
     invariant every done in 0..at { -worth(duel.after(swaps[done]), depth - 1) <= best.value }
     invariant if best.value > floor {
       -worth(duel.after(best.swaps[0]), depth - 1) == best.value
@@ -77,6 +77,7 @@ fn search(duel: Game, depth: Depth, floor: Int, ceiling: Int) -> Chain {
     if best.value >= ceiling { return best }
   }
 
+  // Every swap was tried, whichever of its words is named first.
   prove every swap: Swap {
     if game.is_allowed(duel, swap) { -worth(duel.after(swap), depth - 1) <= best.value }
   } by {
@@ -84,7 +85,6 @@ fn search(duel: Game, depth: Depth, floor: Int, ceiling: Int) -> Chain {
     prove swaps.has(game.in_order(swap))
   }
 
-  prove worth(duel, depth) <= best.value
   best
 }
 

@@ -65,9 +65,7 @@ spec fn is_round(before: Game, swap: Swap, rival: Rival, after: Game) -> Bool {
   halfway = before.after(swap)
   if game.is_over(halfway) { return after == halfway }
   any reply: Swap {
-    is_allowed(halfway, reply)
-      and after == halfway.after(reply)
-      and best_play.is_best_swap(halfway, reply, rival.level.depth)
+    best_play.is_best_swap(halfway, reply, rival.level.depth) and after == halfway.after(reply)
   }
 }
 
