@@ -30,7 +30,7 @@ fn in_words(seed: Int) -> Text {
 }
 
 // Players pass these numbers on. Adding a word, or changing the order of the styles, the foods or
-// `all_swaps`, can deal other tables. So if either test below fails, don't just copy in new values.
+// `all_swaps`, can deal other tables. So if a test below fails, don't just copy in new values.
 test "a number gives the dishes and orders that it always has" {
   expect in_words(0).lines() == [
     "pleat chum, praised tab, boast wean, ripped cart, swilled glam, crime hail",
@@ -56,6 +56,9 @@ test "so do 200 numbers from across the range of random tables" {
   expect codec.hex(sha256.sha256(text))
     == "b8e2377f0efc6c5f27414e3fd43c98edba65118f2ad1329f36f79922616d76ff"
 }
+
+// A word that's added or lost may change only tables that aren't pinned above.
+expect vocabulary.all_words().size == 1210
 
 test "every ending in the vocabulary can come to the table" {
   endings = Set.of((styles + foods).map(word => word.ending))

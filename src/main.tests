@@ -28,6 +28,12 @@ test "a random table can be played again by its number" with scenarios {
   })
 }
 
+test "random tables differ" with scenarios {
+  with_tool(() => {
+    expect run_command("", input: "").stdout != run_command("", input: "").stdout
+  })
+}
+
 test "table 4 plays as README.md shows" with scenarios {
   with_tool(() => {
     shown = """

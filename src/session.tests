@@ -244,6 +244,17 @@ test "`hint` finds a win" {
     == "  you: bold keen -> cold bean (cold pie for you) (red bean for you)"
 }
 
+test "`hint` looks three swaps ahead at every level" {
+  var sitting = Session.new(deal(4), Rival { level: each(Level.all) })
+  expect sitting.respond("hint").lines().count(line => line.contains(" -> ")) == 3
+}
+
+test "`help` shows the rules and the commands" {
+  var sitting = sample()
+  answer = sitting.respond("help")
+  expect answer.contains("The first to serve 2 wins") and answer.contains("  rhymes WORD  ")
+}
+
 test "`rhymes` shows the vocabulary" {
   var sitting = sample()
   expect sitting.respond("rhymes noodle").lines()[..2]
