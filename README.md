@@ -29,17 +29,45 @@ Type two words to swap them. At table 4, `treat swilled` gives:
 ending. There are also `table`, `help` and `quit`. The words and their sounds are in src/words.txt.
 
 ## What's proved
+The rules:
 - A swap is accepted just when both results are in the vocabulary, neither dish has been captured,
-  the table is new and the duel isn't over. A refused swap changes nothing.
+  the table is new and the duel isn't over.
 - A swap exchanges the two openings and nothing else. No opening or ending is ever added or lost.
-- No table comes twice, and every word on it is in the vocabulary, whoever is swapping.
-- The swap that the computer's search picks is allowed by those same rules, and it picks none only
-  when there is none.
+- No table comes twice, and every word on it or in an order is in the vocabulary.
 - A waiter's score is the number of their diners' dishes that match their orders, and a captured
   dish stays captured.
 - A duel has at most 40 swaps. It has a result just when no swap is allowed, and the higher score wins.
 
-## What's only tested
-Reading the word list, dealing a table, understanding what you type, taking turns, and all that's
-printed. So is the computer's choice among the allowed swaps, which is compared with a search that
-skips nothing. The sounds were listed by hand, and nothing checks them against a dictionary.
+Taking turns:
+- A line that names an allowed swap makes just that swap and then one reply by Gaston, or no reply
+  if it ends the duel. Any other line leaves the duel as it was.
+- Until the duel is over, it's your turn whenever you're asked. No line sets the program thinking
+  forever.
+
+The computer, in Gaston's swaps, the chains that he mutters and the chef's hints:
+- Every swap of a chain is allowed by the same rules as yours, on the table that the ones before it
+  leave. A chain stops short of its depth only if it ends the duel.
+- Each swap is as good as any that a search that skips nothing would find, at any depth. Where no
+  end is in sight, "good" means 100 for a captured dish and 10 for a dish with one word right.
+- If Gaston can force a win within his depth, his swap leads to the soonest one. If he can avoid or
+  put off a loss within his depth, he does.
+
+A dealt table has just its orders' sounds, and no two of its words share an ending. That every word
+starts wrong, with at least 12 first swaps and no capture among them, is checked on every deal: the
+dealer tries again until it holds.
+
+## Where the proofs stop, and what's only tested
+- **The word list.** The proofs take it as it's read. Tests compare that with the file's text, and
+  each word's sounds with its spelling. The sounds were listed by hand, and nothing checks them
+  against a dictionary, so a word that's spelled like another rhyme ("tear", "fear") could be misfiled.
+- **What you type.** The proofs start from the command and the two spellings that a line is read as.
+  Reading it is only tested, and so is that no two words are spelled alike.
+- **What's printed.** Each swap that's told is proved to be an allowed one, but the text is only
+  tested. One test replays the printed swaps and menus, and compares them with the duel.
+- **Dealing.** That it finds a table at all is only tested. So is that a number keeps its table,
+  for some 200 numbers.
+- **The levels.** That they look 1, 3 and 5 swaps ahead, and that looking further wins more duels.
+- **The command itself:** its options, its loop over the input and its exit codes.
+
+The search is proved not to crash, given enough memory and stack. The dealer and the printing aren't,
+and keep some checks at run time.
