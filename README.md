@@ -44,7 +44,7 @@ Taking turns:
 - Until the duel is over, it's your turn whenever you're asked. No line sets the program thinking
   forever.
 
-The computer, in Gaston's swaps, the chains that he mutters and the chef's hints:
+The computer's search, whose chain begins with the swap that Gaston makes:
 - Every swap of a chain is allowed by the same rules as yours, on the table that the ones before it
   leave. A chain stops short of its depth only if it ends the duel.
 - Each swap is as good as any that a search that skips nothing would find, at any depth. Where no
@@ -62,8 +62,9 @@ dealer tries again until it holds.
   against a dictionary, so a word that's spelled like another rhyme ("tear", "fear") could be misfiled.
 - **What you type.** The proofs start from the command and the two spellings that a line is read as.
   Reading it is only tested, and so is that no two words are spelled alike.
-- **What's printed.** Each swap that's told is proved to be an allowed one, but the text is only
-  tested. One test replays the printed swaps and menus, and compares them with the duel.
+- **What's printed.** Each swap that's told, muttered or hinted is proved to be an allowed one. The
+  text is only tested, and so is that a muttered chain or a hint is the whole of the search's. One
+  test replays the printed swaps and menus, and compares them with the duel.
 - **Dealing.** That it finds a table at all is only tested. So is that a number keeps its table,
   for some 200 numbers.
 - **The levels.** That they look 1, 3 and 5 swaps ahead, and that looking further wins more duels.
