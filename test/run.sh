@@ -22,3 +22,8 @@ code=0
 "$PROGRAM" --table 1 < /dev/null >&- 2> err || code=$?
 [ "$code" -eq 1 ]
 grep -q '^waiters: "standard output"' err
+
+code=0
+"$PROGRAM" --help 2> err >&- || code=$?
+[ "$code" -eq 1 ]
+grep -q '^waiters: "standard output"' err
