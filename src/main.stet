@@ -31,6 +31,9 @@ fn play(seed: Int, rival: Rival) {
 }
 
 fn main() -> u8 {
+  // Any other way to print would choose its own exit code when the output is lost.
+  claim never uses Console except [io.write_stdout]
+
   options = cli.read<Options>("waiters") catch e { return cli.report(e) }
   seed = options.seed else Random.below(random_tables)
   rival = Rival { level: options.level, is_secretive: options.poker_face }
