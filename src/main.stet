@@ -30,13 +30,24 @@ fn play(seed: Int, rival: Rival) {
   }
 }
 
+// Returns the exit code, and fails if the input or the output does.
+fn run_command_line(arguments: [Str]) -> u8 {
+  options = cli.parse<Options>("waiters", arguments) catch e {
+    if e.reason is not :help { return io.report(2, "waiters: {e} (see --help)") }
+    io.write_stdout(e.help.map(line => "{line}\n").join(""))
+    return 0
+  }
+
+  seed = options.seed else Random.below(random_tables)
+  play(seed, Rival { level: options.level, is_secretive: options.poker_face })
+  0
+}
+
 fn main() -> u8 {
   // Any other way to print would choose its own exit code when the output is lost.
   claim never uses Console except [io.write_stdout]
 
-  options = cli.read<Options>("waiters") catch e { return cli.report(e) }
-  seed = options.seed else Random.below(random_tables)
-  rival = Rival { level: options.level, is_secretive: options.poker_face }
-  play(seed, rival) catch e { return io.report(1, "waiters: {e}") }
-  0
+  run_command_line(Env.args().map(argument => argument[..])) catch e {
+    io.report(1, "waiters: {e}")
+  }
 }

@@ -89,3 +89,20 @@ test "a wrong option exits with 2" with scenarios {
     expect run_command(each("--level chef", "--table x", "extra")).exit_code == 2
   })
 }
+
+test "a wrong option is explained on standard error" with scenarios {
+  with_tool(() => {
+    wrong = run_command("--table x")
+    expect wrong.stderr == "waiters: --table has to be an integer (see --help)\n"
+    expect wrong.stdout == ""
+  })
+}
+
+test "--help lists the options, and starts no duel" with scenarios {
+  with_tool(() => {
+    help = run_command(each("--help", "-h", "--table 4 --help"))
+    expect help.exit_code == 0 and help.stderr == ""
+    expect help.stdout.lines().map(line => line.words().first() else "")
+      == ["usage:", "A", "--level", "--poker-face", "--table", "-h,"]
+  })
+}
