@@ -57,8 +57,13 @@ test "so do 200 numbers from across the range of random tables" {
     == "b8e2377f0efc6c5f27414e3fd43c98edba65118f2ad1329f36f79922616d76ff"
 }
 
-// A word that's added or lost may change only tables that aren't pinned above.
-expect vocabulary.all_words().size == 1210
+// A word that's added, lost or refiled may change only tables that aren't pinned above.
+test "the vocabulary has the words and sounds that the tables were numbered with" {
+  entries = vocabulary.all_words().map(word => "{word.spelling()} {word.sounds()}")
+  expect entries.size == 1210
+  expect codec.hex(sha256.sha256(entries.sorted().join("\n")))
+    == "183ca702890a22689fd7cf12ac9cd988cc1a110ed4c326965578a7f82365cfca"
+}
 
 test "every ending in the vocabulary can come to the table" {
   endings = Set.of((styles + foods).map(word => word.ending))
