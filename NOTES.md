@@ -8,6 +8,12 @@
   careful waiters can block each other for a very long time, so the kitchen closes after 20 rounds.
 - **Which menus does the computer print?** Here it prints each menu along the chain that it chose,
   and not the thousands that it looked at and rejected.
+- **May the vocabulary change?** Tables are dealt from it, so one new word can give as many as one
+  number in seven another table, with no warning to players. Here it's frozen. To let it grow, the
+  numbers would need an edition, or the dealer its own fixed list.
+- **Should a refusal spell out the sounds?** Here it does, as in "h-uck", to show which result failed.
+  An innocent swap can spell an oath or a slur that way, though the vocabulary leaves those out.
+  It could name the word that can't take the opening instead.
 
 ## Rules that must always hold
 1. A swap is allowed just when both results are in the vocabulary, judged by the listed sounds, and
@@ -17,8 +23,8 @@
 4. The computer plays by my rules and with my words, and always moves when it can.
 5. A dish is captured just when it matches its order, and nobody can take it back.
 6. Every duel ends, and whoever has captured more dishes wins it.
-7. A table's number always gives the same dishes and orders, since players pass it on. A new word in
-   the vocabulary can change which table a number gives.
+7. A table's number always gives the same dishes and orders, since players pass it on. So the
+   vocabulary mustn't change.
 
 ## Other rules that a player would notice
 - The player always moves first, and nobody may pass.

@@ -48,7 +48,8 @@ The computer's search, whose chain begins with the swap that Gaston makes:
 - Every swap of a chain is allowed by the same rules as yours, on the table that the ones before it
   leave. A chain stops short of its depth only if it ends the duel.
 - Each swap is as good as any that a search that skips nothing would find, at any depth. Where no
-  end is in sight, "good" means 100 for a captured dish and 10 for a dish with one word right.
+  end is in sight, "good" means the biggest lead, at 100 for a captured dish and 10 for a dish with
+  one word right. A draw counts as no lead, so he'll take one when he's behind.
 - If Gaston can force a win within his depth, his swap leads to the soonest one. If he can avoid or
   put off a loss within his depth, he does.
 
@@ -66,7 +67,7 @@ dealer tries again until it holds.
   text is only tested, and so is that a muttered chain or a hint is the whole of the search's. One
   test replays the printed swaps and menus, and compares them with the duel.
 - **Dealing.** That it finds a table at all is only tested. So is that a number keeps its table,
-  for some 200 numbers.
+  for some 200 numbers. A test also fails on any change to the vocabulary, which can change a table.
 - **The levels.** That they look 1, 3 and 5 swaps ahead, and that looking further wins more duels.
 - **The command itself:** its options, its loop over the input and its exit codes.
 
