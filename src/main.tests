@@ -106,3 +106,69 @@ test "--help lists the options, and starts no duel" with scenarios {
       == ["usage:", "A", "--level", "--poker-face", "--table", "-h,"]
   })
 }
+
+// Returns what's printed in answer to each line, without the prompts.
+fn answers(arguments: Str, input: Str) -> List<Text> {
+  run = run_command(arguments, input: input)
+  expect run.exit_code == 0
+  printed = run.stdout.split_text("\nYour swap? (two words, or help)\n").list()
+  expect printed.last() == "You hang up your apron. Nood gight!\n"
+  printed[1..printed.size - 1].map(answer => "{answer}")
+}
+
+test "when neither result is a word, the refusal begins with the one typed first" with scenarios {
+  with_tool(() => {
+    expect answers("--table -5", "wink chart\nchart wink\nquit\n") == [
+      `"wink" can't take the opening of "chart": the result isn't in the vocabulary.`,
+      `"chart" can't take the opening of "wink": the result isn't in the vocabulary.`,
+    ]
+  })
+}
+
+test "when one result isn't a word, the refusal begins with its ending's word" with scenarios {
+  with_tool(() => {
+    expect answers("--table 1", "rick dam\ndam rick\nquit\n") == [
+      `"rick" can't take the opening of "dam": the result isn't in the vocabulary.`,
+      `"rick" can't take the opening of "dam": the result isn't in the vocabulary.`,
+    ]
+  })
+}
+
+test "a refusal spells the words as the table does, however they were typed" with scenarios {
+  with_tool(() => {
+    expect answers("--table 59", "SWAP Fail, STUCK\nquit\n")
+      == [`"stuck" can't take the opening of "fail": the result isn't in the vocabulary.`]
+  })
+}
+
+test "a refusal names the words as they stand now, and `rhymes` shows sounds" with scenarios {
+  with_tool(() => {
+    input = "craw treat\ntreat swilled\ntrilled chart\nsweet tail\nrhymes craw\nquit\n"
+    [early, round, late, later, rhymes] = answers("--table 4", input) else panic("not five answers")
+    expect [early, late, later] == [
+      `"craw" can't take the opening of "treat": the result isn't in the vocabulary.`,
+      `"chart" can't take the opening of "trilled": the result isn't in the vocabulary.`,
+      `"tail" can't take the opening of "sweet": the result isn't in the vocabulary.`,
+    ]
+    expect [round] == answers("--table 4", "treat swilled\n")
+    expect rhymes.lines() == [
+      "draw (dr-aw)  flaw (fl-aw)    jaw (j-aw)",
+      "caw (k-aw)    claw (kl-aw)    craw (kr-aw)",
+      "law (l-aw)    maw (m-aw)      gnaw (n-aw)",
+      "paw (p-aw)    raw (r-aw)      saw (s-aw)",
+      "slaw (sl-aw)  straw (str-aw)  thaw (th-aw)",
+      "yaw (y-aw)",
+    ]
+  })
+}
+
+test "the other refusals have words of their own" with scenarios {
+  with_tool(() => {
+    input = "treat swilled\nbraised hash\ndosed dosed\ntreat tail\nquit\n"
+    expect answers("--table 4 --poker-face", input)[1..] == [
+      "That would repeat an earlier table.",
+      "Those open with the same sound, so the table wouldn't change.",
+      `There's no "treat" on the table.`,
+    ]
+  })
+}
