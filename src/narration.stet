@@ -31,6 +31,8 @@ fn dish(menu: Menu, plate: Plate) -> Text {
 }
 
 fn dish_sounds(menu: Menu, plate: Plate) -> Text {
+  proved require every word in menu { word.is_listed() }
+
   "({menu[2 * plate].sounds()} {menu[2 * plate + 1].sounds()})"
 }
 

@@ -145,6 +145,37 @@ test "a refused swap is explained, and costs no turn" {
   expect sitting.duel == sample().duel
 }
 
+// Returns what the player is told about a swap, if it's refused for a result that isn't a word.
+fn no_word_refusal(duel: Game, swap: Swap) -> Text? {
+  if duel.is_served(swap.first / 2) or duel.is_served(swap.second / 2) { return none }
+  (a, b) = (duel.menu[swap.first], duel.menu[swap.second])
+  (named, other) = try [(a, b), (b, a)].first_where(((kept, lent)) => {
+    not vocabulary.Word { opening: lent.opening, ending: kept.ending }.is_listed()
+  })
+
+  "\"{named.spelling()}\" can't take the opening of \"{other.spelling()}\": "
+    + "the result isn't in the vocabulary.\n"
+}
+
+test "any swap that makes no word is refused by naming its two words" (seed: Int, picks: [u8]) {
+  var sitting = Session.new(deal(seed), Rival { level: :trainee })
+  for pick in picks + [0] {  // The first table is tried even if there are no picks.
+    if sitting.is_over() { return }
+    before = copy sitting
+    for first in 0..game.word_count {
+      for second in 0..game.word_count {
+        swap = Swap { first, second }
+        expected = no_word_refusal(before.duel, swap) else continue
+        expect sitting.respond(line_for(before.duel, swap)) == expected + prompt
+        expect sitting == before
+      }
+    }
+
+    swaps = before.duel.legal_swaps()
+    _ = sitting.respond(line_for(before.duel, swaps[Int(pick) % swaps.size]))
+  }
+}
+
 test "the rival's swap can't be undone" {
   var sitting = Session.new(deal(4), Rival { level: :waiter })
   expect sitting.respond("treat swilled").contains("Gaston swaps hazed brash -> braised hash.")

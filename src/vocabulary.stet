@@ -62,5 +62,8 @@ pub fn Word.spelling(self) -> Text {
 
 // Returns the word as it's judged, such as "st-ake" for "steak".
 pub fn Word.sounds(self) -> Text {
+  // Sounds that make no listed word may make a slur or an oath.
+  proved require @is_listed()
+
   "{vocabulary.openings[@opening]}-{vocabulary.endings[@ending]}"
 }
