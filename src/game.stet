@@ -20,7 +20,7 @@ pub type Refusal =
   | duel_over
   | already_served(Place)
   | same_opening
-  | not_a_word(Word)
+  | not_a_word(taker: Place, giver: Place)  // The taker's ending can't have the giver's opening.
   | repeats_table
 
 // A captured dish stays in `menu`, out of play, so that every table has the same twelve places.
@@ -58,6 +58,10 @@ spec fn is_captured(duel: Game, plate: Plate) -> Bool {
 pub spec fn captures(duel: Game, waiter: Waiter) -> Int {
   plates: [Plate; 3] = if waiter == :player { [0, 1, 2] } else { [3, 4, 5] }
   plates.count(plate => is_captured(duel, plate))
+}
+
+spec fn can_take_opening(menu: Menu, taker: Place, giver: Place) -> Bool {
+  Word { opening: menu[giver].opening, ending: menu[taker].ending }.is_listed()
 }
 
 // The rules for a swap, in the order that a player would check them.
@@ -204,14 +208,24 @@ pub fn Game.is_closing_time(self) -> Bool { @earlier.size >= 2 * max_rounds }
 pub fn Game.refusal(self, swap: Swap) -> Refusal? {
   claim (result is none) == is_allowed(self, swap)
 
+  // The word that's blamed really can't take the other's opening. If neither can, it's the first.
+  claim if result is some(:not_a_word(taker, giver)) {
+    not can_take_opening(@menu, taker, giver)
+      and if can_take_opening(@menu, swap.first, swap.second) {
+        taker == swap.second and giver == swap.first
+      } else {
+        taker == swap.first and giver == swap.second
+      }
+  }
+
   if @has_enough_served() or @is_closing_time() { return :duel_over }
   if @is_served(swap.first / 2) { return :already_served(swap.first) }
   if @is_served(swap.second / 2) { return :already_served(swap.second) }
   if @menu[swap.first].opening == @menu[swap.second].opening { return :same_opening }
 
   next = swapped(@menu, swap)
-  if not next[swap.first].is_listed() { return :not_a_word(next[swap.first]) }
-  if not next[swap.second].is_listed() { return :not_a_word(next[swap.second]) }
+  if not next[swap.first].is_listed() { return :not_a_word(swap.first, swap.second) }
+  if not next[swap.second].is_listed() { return :not_a_word(swap.second, swap.first) }
   if @earlier.has(next) { return :repeats_table }
   none
 }

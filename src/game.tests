@@ -15,10 +15,10 @@ test "a swap exchanges two openings, and passes the turn" {
 
 test "both results have to be listed, and a refused swap changes nothing" {
   var duel = sample()
-  not_listed = word("buck").with_opening_of(word("hake"))
-  expect duel.refusal(swap_of(duel, "hake", "buck")) == :not_a_word(not_listed)
-  expect duel.refusal(swap_of(duel, "buck", "hake")) == :not_a_word(not_listed)
-  expect play(edit duel, "hake", "buck") fails :not_a_word(_)
+  Swap { first: hake, second: buck } = swap_of(duel, "hake", "buck")
+  expect duel.refusal(swap_of(duel, "hake", "buck")) == :not_a_word(taker: buck, giver: hake)
+  expect duel.refusal(swap_of(duel, "buck", "hake")) == :not_a_word(taker: buck, giver: hake)
+  expect play(edit duel, "hake", "buck") fails :not_a_word(_, _)
   expect duel == sample()
 }
 

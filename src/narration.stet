@@ -165,7 +165,8 @@ pub fn refusal(duel: Game, reason: Refusal) -> Text {
     :duel_over => "The duel is over.\n"
     :already_served(place) => "The {dish(duel.menu, place / 2)} has been served, and is gone.\n"
     :same_opening => "Those open with the same sound, so the table wouldn't change.\n"
-    :not_a_word(word) => "That would make \"{word.sounds()}\", which isn't in the vocabulary.\n"
+    :not_a_word(taker, giver) => "\"{duel.menu[taker].spelling()}\" can't take the opening of "
+      + "\"{duel.menu[giver].spelling()}\": the result isn't in the vocabulary.\n"
     :repeats_table => "That would repeat an earlier table.\n"
   }
 }

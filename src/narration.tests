@@ -1,4 +1,4 @@
-import ./tables { play, swap_of, table_of, word }
+import ./tables { play, swap_of, table_of }
 
 fn sample() -> Game {
   table_of("cot hake, bold pie, red keen, ride dice, sweet ram, pink buck")
@@ -62,9 +62,9 @@ test "a chain has a menu for each swap" {
   ]
 }
 
-test "a refusal names the sounds that make no word" {
-  expect refusal(sample(), :not_a_word(word("buck").with_opening_of(word("hake"))))
-    == "That would make \"h-uck\", which isn't in the vocabulary.\n"
+test "a refusal names the word that can't take the other's opening" {
+  expect refusal(sample(), :not_a_word(taker: 11, giver: 1))
+    == "\"buck\" can't take the opening of \"hake\": the result isn't in the vocabulary.\n"
 }
 
 test "the ending says why the duel is over, and who won" {

@@ -134,7 +134,7 @@ test "the swaps and menus that are printed are those that are played" (seed: u16
 
 test "a refused swap is explained, and costs no turn" {
   (line, reason) = each(
-    ("hake buck", "That would make \"h-uck\", which isn't in the vocabulary."),
+    ("hake buck", `"buck" can't take the opening of "hake": the result isn't in the vocabulary.`),
     ("cot keen", "Those open with the same sound, so the table wouldn't change."),
     ("cot cot", "Those open with the same sound, so the table wouldn't change."),
     ("cot soup", "There's no \"soup\" on the table."),
@@ -208,6 +208,16 @@ test "a word of a captured dish can't be swapped, whichever waiter has it" {
   var sitting = Session.new(duel, Rival { level: :waiter })
   expect sitting.respond(line) == "The {dish} has been served, and is gone.\n{prompt}"
   expect sitting.duel == duel
+}
+
+test "a captured dish, or the duel's end, is told before a result that isn't a word" {
+  duel = table_of("hot cake, bold pie, red keen, ride dice, sweet ram, pink buck")
+  var sitting = Session.new(duel, Rival { level: :waiter })
+  expect sitting.respond(each("hot buck", "buck hot"))
+    == "The hot cake has been served, and is gone.\n{prompt}"
+
+  _ = sitting.respond("bold keen")
+  expect sitting.respond("sweet buck").starts_with("The duel is over.\n")
 }
 
 test "no swap is made once the duel is over" {

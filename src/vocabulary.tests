@@ -26,7 +26,7 @@ test "each spelling is plain letters, and names one word" {
   }
 }
 
-// Otherwise a player could be told that "br-ie" isn't a word while "brie" is on the table.
+// Otherwise a swap could be refused though the sounds on the table spell a word, as "br-ie" would.
 test "no refused pair of sounds reads like a listed word" {
   spellings = Set.of(vocabulary.spellings.values())
   for opening, start in vocabulary.openings {
