@@ -303,6 +303,12 @@ test "`rhymes` shows the vocabulary" {
   expect sitting.respond("rhymes orange").starts_with("\"orange\" isn't in the vocabulary")
 }
 
+test "`rhymes` lists every word, even one that never comes to a table" {
+  for word in vocabulary.all_words() {
+    expect rhymes(word.spelling()).contains("{word.spelling()} ({word.sounds()})")
+  }
+}
+
 test "no word on a table can be mistaken for the `rhymes` command" {
   expect vocabulary.find("rhymes") is none
 }
