@@ -1,19 +1,7 @@
 # Notes
 
 ## Open questions about the spec
-- **Whose orders are they?** The spec doesn't say. Here each waiter has three diners, and each diner
-  wants one of the other waiter's dishes made over. A dish that matches goes to that diner's waiter,
-  whoever made the swap, which is how a swap can be a gift.
-- **How does a duel end?** The spec doesn't say. Here the first to capture two dishes wins. Two
-  careful waiters can block each other for a very long time, so the kitchen closes after 20 rounds.
-- **Which menus does the computer print?** Here it prints each menu along the chain that it chose,
-  and not the thousands that it looked at and rejected.
-- **May the vocabulary change?** Tables are dealt from it, so one new word can give as many as one
-  number in seven another table, with no warning to players. Here it's frozen. To let it grow, the
-  numbers would need an edition, or the dealer its own fixed list.
-- **Should a refusal spell out the sounds?** Here it does, as in "h-uck", to show which result failed.
-  An innocent swap can spell an oath or a slur that way, though the vocabulary leaves those out.
-  It could name the word that can't take the opening instead.
+None.
 
 ## Rules that must always hold
 1. A swap is allowed just when both results are in the vocabulary, judged by the listed sounds, and
@@ -21,15 +9,28 @@
 2. A swap exchanges two openings and nothing else. No opening or ending is ever added or lost.
 3. No earlier table ever comes back.
 4. The computer plays by my rules and with my words, and always moves when it can.
-5. A dish is captured just when it matches its order, and nobody can take it back.
-6. Every duel ends, and whoever has captured more dishes wins it.
+5. A dish is captured just when it matches its order, and nobody can take it back. It goes to its
+   diner's waiter, whoever made the swap.
+6. Every duel ends, and whoever has captured more dishes wins it. The first to serve two dishes wins,
+   and the kitchen closes after 20 rounds.
 7. A table's number always gives the same dishes and orders, since players pass it on. So the
-   vocabulary mustn't change.
+   vocabulary is frozen.
+8. Apart from quoting what I typed, the game never prints an opening and an ending joined together
+   unless they make a word of the vocabulary, since they could make a slur or an oath. Its fixed
+   jokes, such as "Nood gight!", are written by hand, and aren't joined from its sounds.
 
 ## Other rules that a player would notice
+- Each waiter has three diners, and each diner wants one of the other waiter's dishes made over.
 - The player always moves first, and nobody may pass.
 - The two words may be on the same plate. A captured dish leaves play, with its sounds.
 - Two words with the same opening sound can't be swapped, since the table would repeat.
+- A swap whose result isn't a word is refused with `"wink" can't take the opening of "chart": the
+  result isn't in the vocabulary.` The first word is the one whose ending makes no word with the
+  other's opening, or the one typed first if both fail. Both are spelled as on the table now.
+- That refusal gives way to those for a word that isn't on the table, a duel that's over and a dish
+  that's been served.
+- The computer prints the menus of the chain that it chose, and no others.
+- `rhymes` lists all of the vocabulary's words with an ending, even those that never come to a table.
 - Equal scores at the end are a draw, even when one swap gives both waiters their second dish.
 - Words that sound alike are one word with one spelling, so "pear" is listed and "pair" isn't.
   Every word has an opening, so "ice" and "eel" aren't listed.

@@ -38,6 +38,12 @@ The rules:
   dish stays captured.
 - A duel has at most 40 swaps. It has a result just when no swap is allowed, and the higher score wins.
 
+What's said:
+- The game only spells a word, or joins an opening to an ending, if it's in the vocabulary. So a
+  refused swap can't spell out a slur or an oath. What you typed may still be quoted back.
+- When a swap is refused because a result isn't a word, the word that's blamed really can't take the
+  other's opening. If neither can, it's the first of the two.
+
 Taking turns:
 - A line that names an allowed swap makes just that swap and then one reply by Gaston, or no reply
   if it ends the duel. Any other line leaves the duel as it was.
@@ -65,7 +71,9 @@ dealer tries again until it holds.
   Reading it is only tested, and so is that no two words are spelled alike.
 - **What's printed.** Each swap that's told, muttered or hinted is proved to be an allowed one. The
   text is only tested, and so is that a muttered chain or a hint is the whole of the search's. One
-  test replays the printed swaps and menus, and compares them with the duel.
+  test replays the printed swaps and menus, and compares them with the duel. The wording of a refusal
+  is only tested too, and so is which one you get when several apply. No proof reads the game's fixed
+  sentences, such as the help and the jokes.
 - **Dealing.** That it finds a table at all is only tested. So is that a number keeps its table,
   for some 200 numbers. A test also fails on any change to the vocabulary, which can change a table.
 - **The levels.** That they look 1, 3 and 5 swaps ahead, and that looking further wins more duels.
