@@ -39,8 +39,8 @@ The rules:
 - A duel has at most 40 swaps. It has a result just when no swap is allowed, and the higher score wins.
 
 What's said:
-- The game only spells a word, or joins an opening to an ending, if it's in the vocabulary. So a
-  refused swap can't spell out a slur or an oath. What you typed may still be quoted back.
+- The game looks up a word's spelling or sounds only if the word is in the vocabulary. So it never
+  has the text of a result that isn't, which could be a slur or an oath. It does quote what you typed.
 - When a swap is refused because a result isn't a word, the word that's blamed really can't take the
   other's opening. If neither can, it's the first of the two.
 
