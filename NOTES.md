@@ -1,16 +1,17 @@
 # Notes
 
 ## Open questions about the spec
-None.
+- Is `retry 1 2` a retry with a wrong N? For now it's an unknown line, as `rhymes a b` is, so it gets
+  the list of commands and changes nothing.
 
 ## Rules that must always hold
 1. A swap is allowed just when both results are in the vocabulary, judged by the listed sounds, and
    the other rules here allow it. A swap that's refused changes nothing and costs no turn.
 2. A swap exchanges two openings and nothing else. No opening or ending is ever added or lost.
-3. No earlier table ever comes back.
+3. Within a duel, no earlier table ever comes back.
 4. The computer plays by my rules and with my words, and always moves when it can.
-5. A dish is captured just when it matches its order, and nobody can take it back. It goes to its
-   diner's waiter, whoever made the swap.
+5. A dish is captured just when it matches its order, and within a duel nobody can take it back. It
+   goes to its diner's waiter, whoever made the swap.
 6. Every duel ends, and whoever has captured more dishes wins it. The first to serve two dishes wins,
    and the kitchen closes after 20 rounds.
 7. A table's number always gives the same dishes and orders, since players pass it on. So the
@@ -18,6 +19,11 @@ None.
 8. Apart from quoting what I typed, the game never prints an opening and an ending joined together
    unless they make a word of the vocabulary, since they could make a slur or an oath. Its fixed
    jokes, such as "Nood gight!", are written by hand, and aren't joined from its sounds.
+9. If the review shows a winning swap in a round, then retrying that round and following the hints
+   always wins, at any level.
+10. Apart from its hints, a retry plays just as if I'd started afresh with the same table and Gaston,
+    and made the same swaps up to that round.
+11. A review changes nothing, and names only swaps that were allowed then.
 
 ## Other rules that a player would notice
 - Each waiter has three diners, and each diner wants one of the other waiter's dishes made over.
@@ -27,8 +33,7 @@ None.
 - A swap whose result isn't a word is refused with `"wink" can't take the opening of "chart": the
   result isn't in the vocabulary.` The first word is the one whose ending makes no word with the
   other's opening, or the one typed first if both fail. Both are spelled as on the table now.
-- That refusal gives way to those for a word that isn't on the table, a duel that's over and a dish
-  that's been served.
+- That refusal gives way to those for a word that isn't on the table and a dish that's been served.
 - The computer prints the menus of the chain that it chose, and no others.
 - `rhymes` lists all of the vocabulary's words with an ending, even those that never come to a table.
 - Equal scores at the end are a draw, even when one swap gives both waiters their second dish.
@@ -39,4 +44,14 @@ None.
 - No two words on a table share an ending, so each dish can become only the order shown beside it.
 - Capitals and commas in a typed line don't matter, `swap A B` is the same as `A B`, and a blank line
   shows the table. The end of the input is the same as `quit`.
+- A grade looks six swaps ahead at every level, counting the one that's graded. The earlier tables
+  and closing time count as they stood then, and a draw is no win.
+- Under a slip, the review gives the best grade that I could have had, and all the swaps that had it.
+  It writes and orders swaps as `swaps` had them then, however I typed mine.
+- A review of twenty rounds takes two seconds at most.
+- After a duel, `swaps`, `hint` and any line that's read as a swap get `The duel is over.`, even if
+  its words aren't on the table. `table` or a blank line repeats the ending.
+- A retry keeps the rounds before N, for its review and its own retries, and forgets the rest.
+- `retry` is refused while a duel is on, whatever N is. After one, N must be digits alone and a round
+  in which I swapped. `02` is round 2, and `+2` is refused. A refused retry changes nothing.
 - The exit code is 0 whoever wins, 2 for a wrong option, and 1 if input or output fails.
