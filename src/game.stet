@@ -163,7 +163,7 @@ proof fn allowed_either_way(duel: Game, swap: Swap) {
 }
 
 // Returns the same swap, as `all_swaps` has it.
-pub spec fn in_order(swap: Swap) -> Swap {
+pub fn in_order(swap: Swap) -> Swap {
   if swap.first < swap.second { swap } else { Swap { first: swap.second, second: swap.first } }
 }
 

@@ -88,6 +88,17 @@ fn search(duel: Game, depth: Depth, floor: Int, ceiling: Int) -> Chain {
   best
 }
 
+// Whether this waiter can be sure to have won after at most `depth` more swaps.
+pub fn can_force_win(duel: Game, waiter: Waiter, depth: Depth) -> Bool {
+  if duel.outcome() is some(outcome) { return outcome == :won(waiter) }
+  if depth == 0 { return false }
+  if duel.to_move() == waiter {
+    duel.legal_swaps().any(swap => can_force_win(duel.after(swap), waiter, depth - 1))
+  } else {
+    duel.legal_swaps().all(swap => can_force_win(duel.after(swap), waiter, depth - 1))
+  }
+}
+
 // Returns the allowed swaps. Trying them in this order lets the search skip more of the rest.
 fn most_promising_first(duel: Game) -> List<Swap> {
   claim every swap in result { game.is_allowed(duel, swap) }

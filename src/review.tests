@@ -1,0 +1,87 @@
+import ./deal { deal }
+import ./tables { play, quiet_swap, swap_of, table_of }
+
+fn round_of(duel: Game, first: Str, second: Str) -> Round {
+  Round.new(duel, swap_of(duel, first, second))
+}
+
+// Returns a dealt table after these swaps, which the waiters make in turn.
+fn table_after(seed: Int, swaps: Str) -> Game {
+  var duel = deal(seed)
+  for pair in swaps.replace(",", "").words().list().chunks(2) { play(edit duel, pair[0], pair[1]) }
+  duel
+}
+
+test "a swap that wins at once is winning, and is no slip" {
+  duel = table_of("cot hake, bold pie, red keen, ride dice, sweet ram, pink buck")
+  round = round_of(duel, "keen", "bold")
+  expect round.grade() == :winning and round.slip() is none
+  expect round.swap == swap_of(duel, "bold", "keen")
+}
+
+test "a losing swap is a slip if others were open" {
+  duel = table_after(29, "lazed bride, lied freak")
+  round = round_of(duel, "saw", "rack")
+  expect round.grade() == :losing
+  expect round.slip() == Slip {
+    grade: :open,
+    swaps: [swap_of(duel, "loop", "cashed"), swap_of(duel, "rack", "smash")],
+  }
+}
+
+test "a losing swap is no slip if they all lose" {
+  round =
+    round_of(table_after(29, "lazed bride, lied freak, saw rack, cashed smash"), "sack", "snail")
+  expect round.grade() == :losing and round.slip() is none
+}
+
+test "a swap that draws is open" {
+  duel = table_of("hot cake, cold dye, red keen, fried rice, sweet ram, pink puck")
+  expect duel.after(swap_of(duel, "dye", "puck")).outcome() == :drawn
+  expect round_of(duel, "dye", "puck").grade() == :open
+}
+
+// Grades a swap by the ticket's words, with a search that tries every chain.
+fn plain_grade(duel: Game, swap: Swap) -> Grade {
+  if tables.can_force_win(duel.after(swap), :player, 5) { return :winning }
+  if tables.can_force_win(duel.after(swap), :rival, 5) { :losing } else { :open }
+}
+
+fn check_every_swap(duel: Game) {
+  ranked: [Grade; 3] = [:winning, :open, :losing]
+  graded = duel.legal_swaps().map(swap => (swap, plain_grade(duel, swap)))
+  best = ranked.first_where(grade => graded.any(pair => pair.1 == grade)) else return
+  slip = Slip { grade: best, swaps: graded.filter(pair => pair.1 == best).map(pair => pair.0) }
+  for (swap, grade) in graded {
+    round = Round.new(duel, swap)
+    expect round.grade() == grade
+    expect round.slip() == if grade == best { none } else { slip }
+  }
+}
+
+test "grades and slips are those of a plain search, with a dish captured by each waiter" {
+  check_every_swap(
+    table_of(
+      each(
+        "hot cake, bold pie, fed keen, ride dice, sweet ham, pink buck",
+        "rot cake, hold high, red bean, fried dice, sweet ham, pink puck",
+      )
+    )
+  )
+}
+
+test "so they are in the last two rounds, when closing time cuts the chef's look short" {
+  var duel = table_of("cot hake, bold pie, red keen, ride dice, sweet ram, pink buck")
+  for _ in 0..each(36, 38) { duel.play(quiet_swap(duel)) }
+  check_every_swap(duel)
+}
+
+// Waiters who look two swaps ahead both miss wins and walk into losses.
+test "so they are in each round of a dealt duel" {
+  set_time_limit(120s)
+  var duel = deal(each(0..4))
+  while search.best_chain(duel, 2).first() is some(swap) {
+    if duel.to_move() == :player { check_every_swap(duel) }
+    duel.play(swap)
+  }
+}
