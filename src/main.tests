@@ -172,3 +172,19 @@ test "the other refusals have words of their own" with scenarios {
     ]
   })
 }
+
+test "a review during a duel writes each swap as `swaps` had it" with scenarios {
+  with_tool(() => {
+    input = "review\nsnout tail\nslack blow\nhash dosed\ncraw slash\nreview\n"
+    [early, _, _, _, _, late] = answers("--table 4", input) else panic("not six answers")
+    expect early == "You haven't swapped yet."
+    expect late.lines() == [
+      "The chef goes over your swaps:",
+      "  1. tail snout: open",
+      "  2. slack blow: open",
+      "  3. hash dosed: open",
+      "  4. craw slash: open",
+      "    A slip! Better (winning): teat swilled",
+    ]
+  })
+}

@@ -3,6 +3,7 @@ import unicode
 import ./game {
   Game, Menu, Outcome, Plate, Refusal, Swap, Waiter, is_allowed, plate_count, server_of,
 }
+import ./review { Round }
 import ./vocabulary { Word }
 
 const grumbles: List<Text> = [
@@ -77,12 +78,19 @@ fn tray_rows(duel: Game, server: Waiter) -> List<List<Text>> {
 
 // The functions below take the duel as it is before the swap.
 
+// Such as "cot hake".
+fn words_of(duel: Game, swap: Swap) -> Text {
+  proved require is_allowed(duel, swap)
+
+  "{duel.menu[swap.first].spelling()} {duel.menu[swap.second].spelling()}"
+}
+
 // Such as "cot hake -> hot cake".
 fn spoonerism(duel: Game, swap: Swap) -> Text {
   proved require is_allowed(duel, swap)
 
   next = duel.after(swap)
-  before = "{duel.menu[swap.first].spelling()} {duel.menu[swap.second].spelling()}"
+  before = words_of(duel, swap)
   "{before} -> {next.menu[swap.first].spelling()} {next.menu[swap.second].spelling()}"
 }
 
@@ -150,6 +158,21 @@ fn annotated(duel: Game, swap: Swap) -> Text {
 
 pub fn legal_swaps(duel: Game) -> Text {
   duel.legal_swaps().map(swap => "  {annotated(duel, swap)}\n").join("")
+}
+
+// Grades the player's swap in each round, and names the better ones under each slip.
+pub fn review(rounds: [Round]) -> Text {
+  if rounds.is_empty() { return "You haven't swapped yet.\n" }
+  var text = "The chef goes over your swaps:\n"
+  for at, round in rounds {
+    text.add("  {at + 1}. {words_of(round.before, round.swap)}: {round.grade().name}\n")
+    if round.slip() is some(slip) {
+      better = slip.swaps.map(swap => words_of(round.before, swap)).join(", ")
+      text.add("    A slip! Better ({slip.grade.name}): {better}\n")
+    }
+  }
+
+  text
 }
 
 // Lists the words that share this one's ending, with their sounds.

@@ -3,6 +3,7 @@ import printf
 import ./best_play
 import ./game { Game, Place, Swap, is_allowed }
 import ./narration
+import ./review { Round }
 import ./search
 import ./vocabulary
 
@@ -17,6 +18,7 @@ type Command =
   | list_swaps
   | hint
   | rhymes(Text)
+  | review
   | show_table
   | help
   | quit
@@ -25,7 +27,7 @@ type Command =
 // With `is_secretive`, the rival doesn't print the rest of the chain behind each swap.
 pub data Rival { level: Level, is_secretive: Bool = false }
 
-pub type Session { duel: Game, rival: Rival, has_quit: Bool = false }
+pub type Session { duel: Game, rival: Rival, rounds: List<Round> = [], has_quit: Bool = false }
   // Whenever the player is asked for a swap, it's their turn.
   claim @duel.to_move() == :player or game.is_over(@duel)
 
@@ -42,6 +44,7 @@ const commands = """
     swaps        list every swap that's allowed now
     hint         ask the chef for a good chain of swaps
     rhymes WORD  list the vocabulary's words with that ending
+    review       go over your swaps with the chef
     table        show the table again
     help         show the rules and these commands
     quit         leave
@@ -100,6 +103,7 @@ pub fn Session.respond(edit self, line: Str) -> Text {
     :list_swaps => narration.legal_swaps(@duel) + prompt
     :hint => @hint() + prompt
     :rhymes(spelling) => rhymes(spelling) + prompt
+    :review => narration.review(@rounds) + prompt
     :show_table => @status()
     :help => "{rules}\n{commands}\n{prompt}"
     :quit => @quit()
@@ -120,6 +124,7 @@ fn parse(line: Str) -> Command {
     ["quit"] => :quit
     ["swaps"] => :list_swaps
     ["hint"] => :hint
+    ["review"] => :review
     ["rhymes", spelling] => :rhymes(spelling)
     ["swap", first, second] | [first, second] => :swap(first, second)
     else => :unknown
@@ -139,6 +144,7 @@ fn Session.play_round(edit self, first: Str, second: Str) -> Text {
   }
 
   if @duel.refusal(swap) is some(reason) { return narration.refusal(@duel, reason) + prompt }
+  @rounds.push(Round.new(@duel, swap))
   own_move = make(edit @duel, swap)
   rival_move = let_rival_move(edit @duel, @rival)
   "\n{own_move}{rival_move}\n{@status()}"

@@ -239,6 +239,8 @@ test parse {
   "rhymes cot"        => :rhymes("cot")
   "swaps"             => :list_swaps
   "hint"              => :hint
+  "review"            => :review
+  "review cot"        => :swap("review", "cot")
   "table"             => :show_table
   " , "               => :show_table
   "help"              => :help
@@ -288,6 +290,24 @@ test "`hint` finds a win" {
 test "`hint` looks three swaps ahead at every level" {
   var sitting = Session.new(deal(4), Rival { level: each(Level.all) })
   expect sitting.respond("hint").lines().count(line => line.contains(" -> ")) == 3
+}
+
+fn sitting_after(seed: Int, rival: Rival, lines: Str) -> Session {
+  var sitting = Session.new(deal(seed), rival)
+  for line in lines.split(',') { _ = sitting.respond(line) }
+  sitting
+}
+
+test "`review` has nothing to say until a swap is accepted" {
+  var sitting = sample()
+  _ = sitting.respond(each("table", "hake buck", "cot soup"))
+  expect sitting.respond("review") == "You haven't swapped yet.\n{prompt}"
+}
+
+test "`review` changes nothing" {
+  var sitting = sitting_after(29, Rival { level: :waiter }, "lazed bride, saw rack")
+  before = copy sitting
+  expect sitting.respond("review").contains("A slip!") and sitting == before
 }
 
 test "`help` shows the rules and the commands" {
