@@ -20,7 +20,7 @@ fn play(seed: Int, rival: Rival) {
   var sitting = Session.new(deal(seed), rival), input = io.stdin()
   io.write_stdout("THE SPOONERISM WAITERS: table {seed}, against Gaston the {rival.level.name}\n\n")
   io.write_stdout(sitting.greeting())
-  while not sitting.is_over() {
+  while not sitting.has_quit {
     answer = match input.read_line() {
       some(line) => sitting.respond(line.utf8_lossy())
       none => sitting.quit()

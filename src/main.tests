@@ -111,7 +111,9 @@ test "--help lists the options, and starts no duel" with scenarios {
 fn answers(arguments: Str, input: Str) -> List<Text> {
   run = run_command(arguments, input: input)
   expect run.exit_code == 0
-  printed = run.stdout.split_text("\nYour swap? (two words, or help)\n").list()
+  prompt = "\nYour swap? (two words, or help)\n"
+  output = run.stdout.replace("\nWhat now? (review, retry, or quit)\n", prompt)
+  printed = output.split_text(prompt).list()
   expect printed.last() == "You hang up your apron. Nood gight!\n"
   printed[1..printed.size - 1].map(answer => "{answer}")
 }
@@ -185,6 +187,53 @@ test "a review during a duel writes each swap as `swaps` had it" with scenarios 
       "  3. hash dosed: open",
       "  4. craw slash: open",
       "    A slip! Better (winning): teat swilled",
+    ]
+  })
+}
+
+// Loses at table 29 in three rounds.
+const short_loss = "lazed bride\nsaw rack\nsack snail\n"
+
+test "the verdict is followed by a prompt, and then quit or the input's end" with scenarios {
+  with_tool(() => {
+    run = run_command("--table 29", input: short_loss + each("", "quit\nhelp\n"))
+    expect run.exit_code == 0
+    expect run.stdout.lines().last_items(4) == [
+      "Service is over. Served: you 1, Gaston 2.",
+      `Gaston wins. "Let me sew you to your sheet," he purrs.`,
+      "What now? (review, retry, or quit)",
+      "You hang up your apron. Nood gight!",
+    ]
+  })
+}
+
+test "a duel that's over can be looked at and reviewed, but not played" with scenarios {
+  with_tool(() => {
+    input = short_loss + "hot cake\nswap hot cake\nswaps\nhint\ntable\n\nreview\n"
+    said = answers("--table 29", input)
+    ending = """
+      Service is over. Served: you 1, Gaston 2.
+      Gaston wins. "Let me sew you to your sheet," he purrs.
+      """
+    expect said[3..7].all(answer => answer == "The duel is over.")
+    expect said[7] == ending and said[8] == ending
+    expect said[9].lines() == [
+      "The chef goes over your swaps:",
+      "  1. lazed bride: open",
+      "  2. saw rack: losing",
+      "    A slip! Better (open): loop cashed, rack smash",
+      "  3. sack snail: losing",
+    ]
+  })
+}
+
+test "a slip's line has every swap with the best grade, in order" with scenarios {
+  with_tool(() => {
+    said = answers("--table 10", "boast topped\ncoiled bopped\nstead rock\nreview\n")
+    expect said[3].lines()[3..] == [
+      "  3. stead rock: losing",
+      "    A slip! Better (open): stead won, stead drought, chipped tried, chipped rock, "
+        + "toast bite, toast copped, tried bite, tried drought, won rock, bite copped",
     ]
   })
 }

@@ -27,7 +27,12 @@ type Command =
 // With `is_secretive`, the rival doesn't print the rest of the chain behind each swap.
 pub data Rival { level: Level, is_secretive: Bool = false }
 
-pub type Session { duel: Game, rival: Rival, rounds: List<Round> = [], has_quit: Bool = false }
+pub type Session {
+  duel: Game,
+  rival: Rival,
+  rounds: List<Round> = [],
+  pub readonly has_quit: Bool = false,
+}
   // Whenever the player is asked for a swap, it's their turn.
   claim @duel.to_move() == :player or game.is_over(@duel)
 
@@ -53,7 +58,8 @@ const commands = """
 // The chef sees as far as the middle level does, so hints alone won't often beat the top one.
 const hint_depth = Level.waiter.depth
 
-const prompt = "Your swap? (two words, or help)\n"
+const swap_prompt = "Your swap? (two words, or help)\n"
+const ending_prompt = "What now? (review, retry, or quit)\n"
 
 // Returns the swap that a line asks for, if it names two words that are on the table.
 spec fn named_swap(duel: Game, line: Str) -> Swap? {
@@ -78,13 +84,17 @@ pub fn Session.new(take duel: Game, rival: Rival) -> Session {
   Session { duel, rival }
 }
 
-pub fn Session.is_over(self) -> Bool {
-  claim result == (@has_quit or game.is_over(@duel))
+fn Session.is_duel_over(self) -> Bool {
+  claim result == game.is_over(@duel)
 
-  @has_quit or @duel.outcome() is not none
+  @duel.outcome() is not none
 }
 
-pub fn Session.greeting(self) -> Text { "{rules}\n{commands}\n\n{@status()}" }
+fn Session.prompt(self) -> Str {
+  if @is_duel_over() { ending_prompt } else { swap_prompt }
+}
+
+pub fn Session.greeting(self) -> Text { "{rules}\n{commands}\n\n{@status()}{@prompt()}" }
 
 pub fn Session.respond(edit self, line: Str) -> Text {
   // A line makes just the swap that it names and then one reply, or else leaves the duel as it was.
@@ -98,17 +108,20 @@ pub fn Session.respond(edit self, line: Str) -> Text {
   claim @rival == old @rival
   claim @has_quit == (old @has_quit or parse(line) is :quit)
 
-  match parse(line) {
+  answer = match parse(line) {
+    :swap(_, _) | :list_swaps | :hint if @is_duel_over() => narration.refusal(@duel, :duel_over)
     :swap(first, second) => @play_round(first, second)
-    :list_swaps => narration.legal_swaps(@duel) + prompt
-    :hint => @hint() + prompt
-    :rhymes(spelling) => rhymes(spelling) + prompt
-    :review => narration.review(@rounds) + prompt
+    :list_swaps => narration.legal_swaps(@duel)
+    :hint => @hint()
+    :rhymes(spelling) => rhymes(spelling)
+    :review => narration.review(@rounds)
     :show_table => @status()
-    :help => "{rules}\n{commands}\n{prompt}"
-    :quit => @quit()
-    :unknown => "Type two words from the table, or one of these:\n{commands}\n{prompt}"
+    :help => "{rules}\n{commands}\n"
+    :quit => return @quit()
+    :unknown => "Type two words from the table, or one of these:\n{commands}\n"
   }
+
+  answer + @prompt()
 }
 
 pub fn Session.quit(edit self) -> Text {
@@ -133,7 +146,7 @@ fn parse(line: Str) -> Command {
 
 fn Session.status(self) -> Text {
   if @duel.outcome() is some(outcome) { return narration.ending(@duel, outcome) }
-  narration.trays(@duel) + prompt
+  narration.trays(@duel)
 }
 
 // Makes the player's swap and then the rival's, or says why the player's can't be made.
@@ -143,7 +156,7 @@ fn Session.play_round(edit self, first: Str, second: Str) -> Text {
     second: place_of(@duel, second) else return not_on_table(second),
   }
 
-  if @duel.refusal(swap) is some(reason) { return narration.refusal(@duel, reason) + prompt }
+  if @duel.refusal(swap) is some(reason) { return narration.refusal(@duel, reason) }
   @rounds.push(Round.new(@duel, swap))
   own_move = make(edit @duel, swap)
   rival_move = let_rival_move(edit @duel, @rival)
@@ -186,6 +199,6 @@ fn place_of(duel: Game, spelling: Str) -> Place? {
   Place(try duel.menu.find_where(word => word.spelling() == spelling))
 }
 
-fn not_on_table(typed: Str) -> Text { "There's no {quoted(typed)} on the table.\n{prompt}" }
+fn not_on_table(typed: Str) -> Text { "There's no {quoted(typed)} on the table.\n" }
 
 fn quoted(typed: Str) -> Text { "\"{printf.replace_control_chars(typed)}\"" }

@@ -66,28 +66,29 @@ test "the maitre puts off a loss that he can't avoid" {
   expect can_force_win(later, :player, 3) and not can_force_win(later, :player, 2)
 }
 
-test "a winning swap ends the sitting, with no reply" {
+test "a winning swap ends the duel, with no reply" {
   var sitting = sample()
   answer = sitting.respond("bold keen")
   expect answer.contains("\nService is over. Served: you 2, Gaston 0.\n")
   expect answer.contains("You win!") and not answer.contains("Gaston swaps")
-  expect sitting.is_over()
+  expect sitting.is_duel_over()
 }
 
 test "the kitchen closes after the rival's swap in round 20, and one dish then wins" {
   var duel = sample().duel
   for _ in 0..38 { duel.play(quiet_swap(duel)) }
   var sitting = Session.new(duel, Rival { level: :maitre })
-  expect sitting.respond("table").starts_with("Round 20 of 20.") and not sitting.is_over()
+  expect sitting.respond("table").starts_with("Round 20 of 20.") and not sitting.is_duel_over()
 
   lines = sitting.respond(line_for(duel, quiet_swap(duel))).lines()
   expect lines.count(line => line.starts_with("Gaston swaps")) == 1
   expect lines.count(line => line.starts_with("  Gaston captures and serves")) == 1
-  expect lines.last_items(2) == [
+  expect lines.last_items(3) == [
     "The kitchen is closing. Served: you 0, Gaston 1.",
     "Gaston wins. \"Let me sew you to your sheet,\" he purrs.",
+    "What now? (review, retry, or quit)",
   ]
-  expect sitting.is_over()
+  expect sitting.is_duel_over()
 }
 
 // Makes the swap in a line such as "You swap cot hake -> hot cake.", and checks the rest of that
@@ -108,7 +109,7 @@ test "the swaps and menus that are printed are those that are played" (seed: u16
   var sitting = Session.new(deal(seed), Rival { level: :waiter })
   var followed = deal(seed)
   for pick in picks {
-    if sitting.is_over() { return }
+    if sitting.is_duel_over() { return }
     swaps = followed.legal_swaps()
     lines = sitting.respond(line_for(followed, swaps[Int(pick) % swaps.size])).lines()
     for at, line in lines {
@@ -141,7 +142,7 @@ test "a refused swap is explained, and costs no turn" {
     ("\u{1b}c cot", "There's no \"\u{fffd}c\" on the table."),
   )
   var sitting = sample()
-  expect sitting.respond(line) == "{reason}\n{prompt}"
+  expect sitting.respond(line) == "{reason}\n{swap_prompt}"
   expect sitting.duel == sample().duel
 }
 
@@ -160,13 +161,13 @@ fn no_word_refusal(duel: Game, swap: Swap) -> Text? {
 test "any swap that makes no word is refused by naming its two words" (seed: Int, picks: [u8]) {
   var sitting = Session.new(deal(seed), Rival { level: :trainee })
   for pick in picks + [0] {  // The first table is tried even if there are no picks.
-    if sitting.is_over() { return }
+    if sitting.is_duel_over() { return }
     before = copy sitting
     for first in 0..game.word_count {
       for second in 0..game.word_count {
         swap = Swap { first, second }
         expected = no_word_refusal(before.duel, swap) else continue
-        expect sitting.respond(line_for(before.duel, swap)) == expected + prompt
+        expect sitting.respond(line_for(before.duel, swap)) == expected + swap_prompt
         expect sitting == before
       }
     }
@@ -181,7 +182,7 @@ test "the rival's swap can't be undone" {
   expect sitting.respond("treat swilled").contains("Gaston swaps hazed brash -> braised hash.")
   before = copy sitting
   expect sitting.respond(each("braised hash", "hash braised"))
-    == "That would repeat an earlier table.\n{prompt}"
+    == "That would repeat an earlier table.\n{swap_prompt}"
   expect sitting == before
 }
 
@@ -192,7 +193,7 @@ test "an older table can't come back by a longer way round" {
   play(edit duel, "cot", "ram")
   play(edit duel, "rye", "pied")
   var sitting = Session.new(duel, Rival { level: :waiter })
-  expect sitting.respond("rot cam") == "That would repeat an earlier table.\n{prompt}"
+  expect sitting.respond("rot cam") == "That would repeat an earlier table.\n{swap_prompt}"
   expect sitting.duel == duel
 }
 
@@ -206,7 +207,7 @@ test "a word of a captured dish can't be swapped, whichever waiter has it" {
   )
   duel = table_of("hot cake, bold pie, red keen, ride dice, sweet ham, pink buck")
   var sitting = Session.new(duel, Rival { level: :waiter })
-  expect sitting.respond(line) == "The {dish} has been served, and is gone.\n{prompt}"
+  expect sitting.respond(line) == "The {dish} has been served, and is gone.\n{swap_prompt}"
   expect sitting.duel == duel
 }
 
@@ -214,17 +215,27 @@ test "a captured dish, or the duel's end, is told before a result that isn't a w
   duel = table_of("hot cake, bold pie, red keen, ride dice, sweet ram, pink buck")
   var sitting = Session.new(duel, Rival { level: :waiter })
   expect sitting.respond(each("hot buck", "buck hot"))
-    == "The hot cake has been served, and is gone.\n{prompt}"
+    == "The hot cake has been served, and is gone.\n{swap_prompt}"
 
   _ = sitting.respond("bold keen")
   expect sitting.respond("sweet buck").starts_with("The duel is over.\n")
 }
 
-test "no swap is made once the duel is over" {
+test "no swap is made, listed or hinted once the duel is over" {
   var sitting = sample()
   _ = sitting.respond("bold keen")
   before = copy sitting
-  expect sitting.respond("cot hake").starts_with("The duel is over.\n") and sitting == before
+  expect sitting.respond(each("cot hake", "no such", "swap no such", "swaps", "hint"))
+    == "The duel is over.\n{ending_prompt}"
+  expect sitting == before
+}
+
+test "after a duel, other lines are answered as usual, with the other prompt" {
+  line = each("help", "rhymes cot", "rhymes orange", "a b c")
+  var during = sample(), ended = sample()
+  _ = ended.respond("bold keen")
+  expect ended.respond(line) == during.respond(line).replace(swap_prompt, ending_prompt)
+  expect not ended.has_quit
 }
 
 // The proof of `respond` takes the meaning of a line from `parse`.
@@ -256,7 +267,7 @@ test "any line gets whole lines back, and leaves it the player's turn" (lines: L
   var sitting = sample()
   for line in lines {
     expect sitting.respond(line).ends_with("\n")
-    if sitting.is_over() { return }
+    if sitting.has_quit or sitting.is_duel_over() { return }
     expect sitting.duel.to_move() == :player
   }
 }
@@ -264,7 +275,7 @@ test "any line gets whole lines back, and leaves it the player's turn" (lines: L
 test "asking for help of any kind costs no turn" {
   var sitting = sample()
   answer = sitting.respond(each("swaps", "hint", "rhymes cot", "table", "", "help", "a b c"))
-  expect answer.ends_with(prompt) and sitting == sample()
+  expect answer.ends_with(swap_prompt) and sitting == sample()
 }
 
 test "`swaps` lists just the pairs that are accepted, and marks the captures" {
@@ -301,7 +312,7 @@ fn sitting_after(seed: Int, rival: Rival, lines: Str) -> Session {
 test "`review` has nothing to say until a swap is accepted" {
   var sitting = sample()
   _ = sitting.respond(each("table", "hake buck", "cot soup"))
-  expect sitting.respond("review") == "You haven't swapped yet.\n{prompt}"
+  expect sitting.respond("review") == "You haven't swapped yet.\n{swap_prompt}"
 }
 
 test "`review` changes nothing" {

@@ -10,7 +10,7 @@ def read_turn(program):
     text = ""
     for line in program.stdout:
         text += line
-        if line.startswith("Your swap?"):
+        if line.startswith(("Your swap?", "What now?")):
             break
     return text
 
@@ -30,6 +30,7 @@ def follow_hints(table, level):
             assert len(turns) <= 20, "the duel outlasted closing time"
             advice = re.search(r"you: (\w+ \w+) ->", ask(program, "hint"))[1]
             turns.append(ask(program, advice))
+        assert ask(program, "quit") == "You hang up your apron. Nood gight!\n"
     assert program.returncode == 0
     return "".join(turns)
 
@@ -42,7 +43,8 @@ for level in ["trainee", "waiter", "maitre"]:
 
         yours = len(re.findall(r"You capture and serve|as you serve", story))
         his = len(re.findall(r"and serves the", story))
-        score, verdict = story.splitlines()[-2:]
+        score, verdict, prompt = story.splitlines()[-3:]
+        assert prompt == "What now? (review, retry, or quit)", story
         assert score.endswith(f"Served: you {yours}, Gaston {his}."), story
         expected = "You win" if yours > his else "Gaston wins" if his > yours else "It's a draw"
         assert verdict.startswith(expected), story
