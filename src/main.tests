@@ -237,3 +237,15 @@ test "a slip's line has every swap with the best grade, in order" with scenarios
     ]
   })
 }
+
+test "each list of the commands has `review` and `retry` above `table`" with scenarios {
+  with_tool(() => {
+    listed = """
+        rhymes WORD  list the vocabulary's words with that ending
+        review       go over your swaps with the chef
+        retry N      after a duel, play again from round N
+        table        show the table again
+      """
+    expect run_command("--table 4", input: "help\none two three\n").stdout.count(listed) == 3
+  })
+}

@@ -39,6 +39,11 @@ pub fn Round.slip(self) -> Slip? {
   if open.is_empty() { none } else { Slip { grade: :open, swaps: open } }
 }
 
+// Returns the number of the last round that has a slip. The first is round 1.
+pub fn last_slip(rounds: [Round]) -> Int? {
+  (try rounds.find_last_where(round => round.slip() is not none)) + 1
+}
+
 fn is_winning(duel: Game, swap: Swap) -> Bool {
   proved require is_allowed(duel, swap)
 

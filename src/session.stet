@@ -19,6 +19,7 @@ type Command =
   | hint
   | rhymes(Text)
   | review
+  | retry(Text?)
   | show_table
   | help
   | quit
@@ -31,6 +32,7 @@ pub type Session {
   duel: Game,
   rival: Rival,
   rounds: List<Round> = [],
+  is_retry: Bool = false,
   pub readonly has_quit: Bool = false,
 }
   // Whenever the player is asked for a swap, it's their turn.
@@ -50,13 +52,11 @@ const commands = """
     hint         ask the chef for a good chain of swaps
     rhymes WORD  list the vocabulary's words with that ending
     review       go over your swaps with the chef
+    retry N      after a duel, play again from round N
     table        show the table again
     help         show the rules and these commands
     quit         leave
   """
-
-// The chef sees as far as the middle level does, so hints alone won't often beat the top one.
-const hint_depth = Level.waiter.depth
 
 const swap_prompt = "Your swap? (two words, or help)\n"
 const ending_prompt = "What now? (review, retry, or quit)\n"
@@ -115,6 +115,7 @@ pub fn Session.respond(edit self, line: Str) -> Text {
     :hint => @hint()
     :rhymes(spelling) => rhymes(spelling)
     :review => narration.review(@rounds)
+    :retry(typed) => @retry(typed)
     :show_table => @status()
     :help => "{rules}\n{commands}\n"
     :quit => return @quit()
@@ -138,6 +139,8 @@ fn parse(line: Str) -> Command {
     ["swaps"] => :list_swaps
     ["hint"] => :hint
     ["review"] => :review
+    ["retry"] => :retry(none)
+    ["retry", typed] => :retry(typed)
     ["rhymes", spelling] => :rhymes(spelling)
     ["swap", first, second] | [first, second] => :swap(first, second)
     else => :unknown
@@ -184,7 +187,33 @@ fn make(edit duel: Game, swap: Swap) -> Text {
 }
 
 fn Session.hint(self) -> Text {
-  "The chef whispers a chain:\n{narration.chain(@duel, search.best_chain(@duel, hint_depth))}"
+  "The chef whispers a chain:\n{narration.chain(@duel, search.best_chain(@duel, @hint_depth()))}"
+}
+
+// In the first duel the chef sees as far as the middle level does, so hints alone won't often beat
+// the top one. In a retry he has to see every win that a review can show.
+fn Session.hint_depth(self) -> search.Depth {
+  if @is_retry { review.chef_depth } else { Level.waiter.depth }
+}
+
+// Starts a new duel from a round of the one that has ended, or says why it can't.
+fn Session.retry(edit self, typed: Text?) -> Text {
+  if not @is_duel_over() { return "Finish this duel first.\n" }
+  number = chosen_round(@rounds, typed) else return "Pick a round from 1 to {@rounds.size}.\n"
+  @duel = @rounds[number - 1].before
+  @rounds.truncate(number - 1)
+  @is_retry = true
+  "Back to round {number}.\n{@status()}"
+}
+
+// Returns the number of the round that a retry asks for, or none if there's no such round.
+fn chosen_round(rounds: [Round], typed: Text?) -> Int? {
+  number = match typed {
+    some(digits) => try digits.parse_digits(10)
+    none => review.last_slip(rounds) else 1
+  }
+
+  if 1 <= number <= rounds.size { number } else { none }
 }
 
 fn rhymes(spelling: Str) -> Text {

@@ -252,6 +252,11 @@ test parse {
   "hint"              => :hint
   "review"            => :review
   "review cot"        => :swap("review", "cot")
+  "Retry"             => :retry(none)
+  "retry, 2"          => :retry("2")
+  "retry cot"         => :retry("cot")
+  "retry 1 2"         => :unknown
+  "swap retry 2"      => :swap("retry", "2")
   "table"             => :show_table
   " , "               => :show_table
   "help"              => :help
@@ -321,6 +326,56 @@ test "`review` changes nothing" {
   expect sitting.respond("review").contains("A slip!") and sitting == before
 }
 
+fn lost_sitting() -> Session {
+  sitting_after(29, Rival { level: :waiter }, "lazed bride, saw rack, sack snail")
+}
+
+test "a retry is refused while a duel is on, even a retried one" {
+  var sitting = each(sample(), lost_sitting())
+  _ = sitting.respond("retry 2")
+  before = copy sitting
+  expect sitting.respond(each("retry", "retry 1", "retry 9", "retry two"))
+    == "Finish this duel first.\n{swap_prompt}"
+  expect sitting == before
+}
+
+test "a retry needs digits alone, and a round in which I swapped" {
+  typed = each("0", "4", "two", "-1", "+2", "2.0", "2nd", "1_", "٢", "99999999999999999999")
+  var sitting = lost_sitting()
+  expect sitting.respond("retry {typed}") == "Pick a round from 1 to 3.\n{ending_prompt}"
+  expect sitting == lost_sitting()
+}
+
+test "a retry names its round, and shows the table as it was then" {
+  var sitting = lost_sitting(), fresh = sitting_after(29, sitting.rival, "lazed bride")
+  expect sitting.respond(each("retry 2", "RETRY", "retry 0000000000000000000000002"))
+    == "Back to round 2.\n{fresh.respond("table")}"
+}
+
+test "apart from hints, a retry is a fresh sitting with the same swaps" (seed: u16, picks: [u8]) {
+  rival = Rival { level: :trainee, is_secretive: seed % 2 == 0 }
+  var sitting = Session.new(deal(seed), rival), kept = List<Text>()
+  for pick in picks {
+    if sitting.is_duel_over() {
+      kept.truncate(Int(pick) % kept.size)
+      _ = sitting.respond("retry {kept.size + 1}")
+      expect sitting == Session { ..sitting_after(seed, rival, kept.join(",")), is_retry: true }
+    } else {
+      swaps = sitting.duel.legal_swaps()
+      line = line_for(sitting.duel, swaps[Int(pick) % swaps.size])
+      var first_try = Session { ..sitting, is_retry: false }
+      expect sitting.respond(line) == first_try.respond(line)
+      kept.push(line)
+    }
+  }
+}
+
+test "`hint` looks six swaps ahead in a retry, even from round 1" {
+  var sitting = lost_sitting()
+  _ = sitting.respond("retry 1")
+  expect sitting.respond("hint").lines().count(line => line.contains(" -> ")) == 6
+}
+
 test "`help` shows the rules and the commands" {
   var sitting = sample()
   answer = sitting.respond("help")
@@ -340,6 +395,6 @@ test "`rhymes` lists every word, even one that never comes to a table" {
   }
 }
 
-test "no word on a table can be mistaken for the `rhymes` command" {
-  expect vocabulary.find("rhymes") is none
+test "no word on a table can be mistaken for a command that takes a word" {
+  expect vocabulary.find(each("rhymes", "retry")) is none
 }
