@@ -249,3 +249,133 @@ test "each list of the commands has `review` and `retry` above `table`" with sce
     expect run_command("--table 4", input: "help\none two three\n").stdout.count(listed) == 3
   })
 }
+
+// Returns the text of a review with these lines.
+fn review_of(lines: [Str]) -> Text { "The chef goes over your swaps:\n  " + lines.join("\n  ") }
+
+test "a missed win can be retried, and won by the hints" with scenarios {
+  with_tool(() => {
+    lost = "snout tail\nslack blow\nhash dosed\ncraw slash\ncrash dough\nheat slow\nsleet hash\n"
+    retried = "review\nretry 4\nhint\nteat swilled\nhint\ntilled chart\n"
+    [review, retry, hint, _, last_hint, end] =
+      answers("--table 4 --poker-face", lost + retried)[7..] else panic("not six answers")
+    expect review.lines()[4..] == [
+      "  4. craw slash: open",
+      "    A slip! Better (winning): teat swilled",
+      "  5. crash dough: open",
+      "  6. heat slow: open",
+      "  7. sleet hash: losing",
+      "    A slip! Better (open): reamed dough",
+    ]
+    expect retry.starts_with("Back to round 4.\nRound 4 of 20. Served: you 1, Gaston 1.\n")
+    expect hint.contains("chain:\n  you: teat swilled -> sweet tilled\n")
+    expect last_hint.contains("chain:\n  you: tilled chart -> chilled tart")
+    expect end.contains("\nService is over. Served: you 2, Gaston 1.\nYou win!")
+  })
+}
+
+test "a retry's review has the rounds that were kept, and then its own" with scenarios {
+  with_tool(() => {
+    lost = "dreamed crepe\nwean lorn\nleech poop\nreamed crypt\nkeen loop\nlake stout\n"
+    said =
+      answers("--table 5 --poker-face", lost + "review\nretry\nscene coop\nlair wean\nreview\n")
+    kept: List<Str> = [
+      "1. dreamed crepe: open",
+      "2. wean lorn: open",
+      "3. leech poop: open",
+      "4. reamed crypt: open",
+      "5. keen loop: open",
+    ]
+    expect said[6]
+      == review_of(kept + ["6. lake stout: losing", "  A slip! Better (winning): scene coop"])
+    expect said[7].starts_with("Back to round 6.\n")
+    expect said[10] == review_of(kept + ["6. scene coop: winning", "7. lair wean: winning"])
+  })
+}
+
+test "a retry's hint is the best chain of six" with scenarios {
+  with_tool(() => {
+    said = answers("--table 10", "boast topped\ncoiled bopped\nstead rock\nretry\nreview\nhint\n")
+    expect said[4] == review_of(["1. boast topped: open", "2. coiled bopped: open"])
+    expect said[5].lines().filter(line => line.contains(" -> ")) == [
+      "  you: stead won -> wed stun",
+      "  Gaston: wed bite -> bed white",
+      "  you: tried white -> wide trite",
+      "  Gaston: toast copped -> coast topped",
+      "  you: bed stun -> stead bun",
+      "  Gaston: worn bun -> born won",
+    ]
+  })
+}
+
+test "a retry keeps the tables before its round, and forgets the rest" with scenarios {
+  with_tool(() => {
+    rest = "crow deemed\nchide pip\n"
+    input =
+      "brake roiled\n{rest}retry 2\ngreen lout\nretry 1\n{rest}retry 1\nreview\nbrake roiled\n"
+    said = answers("--table 22", input)
+    expect said[3].starts_with("Back to round 2.\nRound 2 of 20. Served: you 0, Gaston 0.\n")
+    expect said[4] == "That would repeat an earlier table."
+    expect said[5] == "Finish this duel first."
+    expect said[6..8] == said[1..3]
+    expect said[8].starts_with("Back to round 1.\n")
+    expect said[9] == "You haven't swapped yet."
+    expect said[10] == said[0]
+  })
+}
+
+test "`retry` alone goes to the last of several slips" with scenarios {
+  with_tool(() => {
+    lost = "wear pine\nraked fed\nchew blare\npoo bloop\nblare poop\npear black\n"
+    retried = "review\nretry\npear black\nretry 3\nreview\n"
+    said = answers("--table 6 --level trainee --poker-face", lost + retried)
+    expect said[6] == review_of([
+      "1. wear pine: open",
+      "2. raked fed: open",
+      "3. chew blare: losing",
+      "  A slip! Better (open): please pack, chew crumb",
+      "4. poo bloop: losing",
+      "  A slip! Better (open): poo chair",
+      "5. blare poop: open",
+      "6. pear black: losing",
+      "  A slip! Better (open): chew sum",
+    ])
+    expect said[7].starts_with("Back to round 6.\n") and said[8] == said[5]
+    expect said[10] == review_of(["1. wear pine: open", "2. raked fed: open"])
+  })
+}
+
+test "the maitre is the maitre in a retry too" with scenarios {
+  with_tool(() => {
+    lost = "killed chew\ndam roe\ngee goose\nbroiled boo\nchilled cap\n"
+    said = answers("--table 11 --level maitre", lost + "review\nretry\nbroiled boo\n")
+    expect said[5].lines()[4..] == [
+      "  4. broiled boo: losing",
+      "    A slip! Better (open): chilled cap, chilled boo, ghee polled, ghee cap, ghee boo, "
+        + "ghee juice, polled boo, ram dough, ram cap, dough boo",
+      "  5. chilled cap: losing",
+    ]
+    expect said[6].starts_with("Back to round 4.\n") and said[7] == said[3]
+  })
+}
+
+test "closing time counts in a review, and with no slip `retry` goes to round 1" with scenarios {
+  with_tool(() => {
+    swaps = """
+      won billed, done bum, keen lick, thorn bum, lipped drake, dripped willed, won born,
+      dipped lime, keen lake, dean lipped, hate lake, bean won, chick lime, hick thigh, keen lake,
+      wick thorn, dipped won, hate lick, wean late, weight done
+      """.split(',')
+      .map(swap => "{swap.trim()}")
+    input = swaps.join("\n") + "\nreview\nretry 20\nweight done\nretry\n"
+    said = answers("--table 33 --poker-face", input)
+    expect said[20].lines().size == 21
+    for at, line in said[20].lines()[1..] {
+      expect line == "  {at + 1}. {swaps[at]}: {if at < 17 { "open" } else { "losing" }}"
+    }
+
+    expect said[21].starts_with("Back to round 20.\nRound 20 of 20. Served: you 0, Gaston 1.\n")
+    expect said[22] == said[19] and said[22].contains("The kitchen is closing.")
+    expect said[23].starts_with("Back to round 1.\n")
+  })
+}
