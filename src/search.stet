@@ -92,11 +92,37 @@ fn search(duel: Game, depth: Depth, floor: Int, ceiling: Int) -> Chain {
 pub fn can_force_win(duel: Game, waiter: Waiter, depth: Depth) -> Bool {
   if duel.outcome() is some(outcome) { return outcome == :won(waiter) }
   if depth == 0 { return false }
+  if depth == 1 and duel.to_move() == waiter { return can_win_at_once(duel) }
+
+  // Near the end of a chain, listing and sorting the swaps costs more than it saves.
+  swaps = if depth > 2 { most_promising_first(duel) } else { game.all_swaps }
   if duel.to_move() == waiter {
-    duel.legal_swaps().any(swap => can_force_win(duel.after(swap), waiter, depth - 1))
+    swaps.any(
+      swap => duel.refusal(swap) is none and can_force_win(duel.after(swap), waiter, depth - 1)
+    )
   } else {
-    duel.legal_swaps().all(swap => can_force_win(duel.after(swap), waiter, depth - 1))
+    swaps.all(
+      swap => duel.refusal(swap) is not none or can_force_win(duel.after(swap), waiter, depth - 1)
+    )
   }
+}
+
+// Most of a review's time goes here, so it tries only the swaps that could leave the mover ahead.
+fn can_win_at_once(duel: Game) -> Bool {
+  waiter = duel.to_move()
+  is_ahead = duel.score(waiter) > duel.score(if waiter == :player { :rival } else { :player })
+  game.all_swaps.any(swap => {
+    (is_ahead or puts_a_word_right(duel, swap, waiter))
+      and duel.refusal(swap) is none
+      and duel.after(swap).outcome() == :won(waiter)
+  })
+}
+
+// Whether either word would get the opening that one of this waiter's diners wants it to have.
+fn puts_a_word_right(duel: Game, swap: Swap, waiter: Waiter) -> Bool {
+  Swap { first, second } = swap
+  (server_of(first / 2) == waiter and duel.menu[second].opening == duel.orders[first].opening)
+    or (server_of(second / 2) == waiter and duel.menu[first].opening == duel.orders[second].opening)
 }
 
 // Returns the allowed swaps. Trying them in this order lets the search skip more of the rest.
