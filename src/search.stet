@@ -90,32 +90,74 @@ fn search(duel: Game, depth: Depth, floor: Int, ceiling: Int) -> Chain {
 
 // Whether this waiter can be sure to have won after at most `depth` more swaps.
 pub fn can_force_win(duel: Game, waiter: Waiter, depth: Depth) -> Bool {
+  claim result == best_play.can_force_win(duel, waiter, depth)
+  claim never panics except ["deep recursion"]
+
   if duel.outcome() is some(outcome) { return outcome == :won(waiter) }
   if depth == 0 { return false }
-  if depth == 1 and duel.to_move() == waiter { return can_win_at_once(duel) }
+  is_own_turn = duel.to_move() == waiter
+  if depth == 1 and is_own_turn { return can_win_at_once(duel) }
 
   // Near the end of a chain, listing and sorting the swaps costs more than it saves.
   swaps = if depth > 2 { most_promising_first(duel) } else { game.all_swaps }
-  if duel.to_move() == waiter {
-    swaps.any(
-      swap => duel.refusal(swap) is none and can_force_win(duel.after(swap), waiter, depth - 1)
-    )
-  } else {
-    swaps.all(
-      swap => duel.refusal(swap) is not none or can_force_win(duel.after(swap), waiter, depth - 1)
-    )
+  prove every swap: Swap {
+    if game.is_allowed(duel, swap) {
+      swaps.has(game.in_order(swap))
+        and game.is_allowed(duel, game.in_order(swap))
+        and duel.after(game.in_order(swap)) == duel.after(swap)
+    }
+  } by {
+    game.is_among_all_swaps(duel, swap)
   }
+
+  // On their own turn one winning swap is enough, and on the other's one escape is too many.
+  for at, swap in swaps {
+    invariant every tried in swaps[..at] {
+      if game.is_allowed(duel, tried) {
+        best_play.can_force_win(duel.after(tried), waiter, depth - 1) != is_own_turn
+      }
+    }
+
+    if duel.refusal(swap) is not none { continue }
+    is_won = can_force_win(duel.after(swap), waiter, depth - 1)
+    if is_won == is_own_turn { return is_won }
+  }
+
+  not is_own_turn
 }
 
 // Most of a review's time goes here, so it tries only the swaps that could leave the mover ahead.
 fn can_win_at_once(duel: Game) -> Bool {
+  claim result == any swap: Swap {
+    game.is_allowed(duel, swap) and best_play.can_force_win(duel.after(swap), duel.to_move(), 0)
+  }
+
   waiter = duel.to_move()
   is_ahead = duel.score(waiter) > duel.score(if waiter == :player { :rival } else { :player })
-  game.all_swaps.any(swap => {
-    (is_ahead or puts_a_word_right(duel, swap, waiter))
-      and duel.refusal(swap) is none
-      and duel.after(swap).outcome() == :won(waiter)
-  })
+  prove every swap: Swap {
+    if game.is_allowed(duel, swap) and best_play.can_force_win(duel.after(swap), waiter, 0) {
+      game.all_swaps.has(game.in_order(swap))
+        and game.is_allowed(duel, game.in_order(swap))
+        and duel.after(game.in_order(swap)) == duel.after(swap)
+        and (is_ahead or puts_a_word_right(duel, game.in_order(swap), waiter))
+    }
+  } by {
+    game.is_among_all_swaps(duel, swap)
+    lead_needs_a_right_word(duel, game.in_order(swap), waiter)
+  }
+
+  for at, swap in game.all_swaps {
+    invariant every tried in game.all_swaps[..at] {
+      if game.is_allowed(duel, tried) and (is_ahead or puts_a_word_right(duel, tried, waiter)) {
+        not best_play.can_force_win(duel.after(tried), waiter, 0)
+      }
+    }
+
+    if not is_ahead and not puts_a_word_right(duel, swap, waiter) { continue }
+    if duel.refusal(swap) is none and duel.after(swap).outcome() == :won(waiter) { return true }
+  }
+
+  false
 }
 
 // Whether either word would get the opening that one of this waiter's diners wants it to have.
@@ -123,6 +165,20 @@ fn puts_a_word_right(duel: Game, swap: Swap, waiter: Waiter) -> Bool {
   Swap { first, second } = swap
   (server_of(first / 2) == waiter and duel.menu[second].opening == duel.orders[first].opening)
     or (server_of(second / 2) == waiter and duel.menu[first].opening == duel.orders[second].opening)
+}
+
+proof fn lead_needs_a_right_word(duel: Game, swap: Swap, waiter: Waiter) {
+  require game.is_allowed(duel, swap) and not puts_a_word_right(duel, swap, waiter)
+  claim best_play.lead(duel.after(swap), waiter) <= best_play.lead(duel, waiter)
+
+  spec next = duel.after(swap)
+  prove every plate: game.Plate {
+    if duel.is_served(plate) { next.is_served(plate) }
+  }
+
+  prove every plate: game.Plate {
+    if server_of(plate) == waiter and next.is_served(plate) { duel.is_served(plate) }
+  }
 }
 
 // Returns the allowed swaps. Trying them in this order lets the search skip more of the rest.

@@ -37,6 +37,9 @@ pub type Session {
 }
   // Whenever the player is asked for a swap, it's their turn.
   claim @duel.to_move() == :player or game.is_over(@duel)
+  // There's a round for each swap of the player's in this duel, in order.
+  claim @rounds.size == (@duel.earlier.size + 1) / 2
+  claim every at, round in @rounds { round.before.earlier.size == 2 * at }
 
 const rules = """
   Swap the opening sounds of any two words: "cot hake" makes "hot cake". Both
@@ -78,8 +81,14 @@ spec fn is_round(before: Game, swap: Swap, rival: Rival, after: Game) -> Bool {
   }
 }
 
+// Returns the round that a line goes back to, if it's a retry that's accepted.
+spec fn retried_round(sitting: Session, line: Str) -> Int? {
+  :retry(typed) = parse(line) else return none
+  if game.is_over(sitting.duel) { chosen_round(sitting.rounds, typed) } else { none }
+}
+
 pub fn Session.new(take duel: Game, rival: Rival) -> Session {
-  proved require duel.to_move() == :player
+  proved require duel.earlier.is_empty()
 
   Session { duel, rival }
 }
@@ -97,11 +106,18 @@ fn Session.prompt(self) -> Str {
 pub fn Session.greeting(self) -> Text { "{rules}\n{commands}\n\n{@status()}{@prompt()}" }
 
 pub fn Session.respond(edit self, line: Str) -> Text {
-  // A line makes just the swap that it names and then one reply, or else leaves the duel as it was.
+  // A line makes just the swap that it names and then one reply, and the round is kept. Or it goes
+  // back to a round just as that was kept, and forgets the later ones. Any other changes nothing.
   claim if named_swap(old @duel, line) is some(swap) and is_allowed(old @duel, swap) {
     is_round(old @duel, swap, @rival, @duel)
+      and @rounds == old @rounds + [Round.new(old @duel, swap)]
+      and @is_retry == old @is_retry
+  } else if retried_round(old self, line) is some(number) {
+    @duel == (old @rounds)[number - 1].before
+      and @rounds == (old @rounds)[..number - 1]
+      and @is_retry
   } else {
-    @duel == old @duel
+    @duel == old @duel and @rounds == old @rounds and @is_retry == old @is_retry
   }
 
   claim terminates
@@ -187,13 +203,15 @@ fn make(edit duel: Game, swap: Swap) -> Text {
 }
 
 fn Session.hint(self) -> Text {
-  "The chef whispers a chain:\n{narration.chain(@duel, search.best_chain(@duel, @hint_depth()))}"
+  "The chef whispers a chain:\n{narration.chain(@duel, @hinted_chain())}"
 }
 
 // In the first duel the chef sees as far as the middle level does, so hints alone won't often beat
 // the top one. In a retry he has to see every win that a review can show.
-fn Session.hint_depth(self) -> search.Depth {
-  if @is_retry { review.chef_depth } else { Level.waiter.depth }
+fn Session.hinted_chain(self) -> List<Swap> {
+  claim best_play.is_best_chain(@duel, result, if @is_retry { 6 } else { 3 })
+
+  search.best_chain(@duel, if @is_retry { review.chef_depth } else { Level.waiter.depth })
 }
 
 // Starts a new duel from a round of the one that has ended, or says why it can't.
@@ -208,6 +226,15 @@ fn Session.retry(edit self, typed: Text?) -> Text {
 
 // Returns the number of the round that a retry asks for, or none if there's no such round.
 fn chosen_round(rounds: [Round], typed: Text?) -> Int? {
+  claim if result is some(number) { 1 <= number <= rounds.size }
+
+  // With no N, it's the last slip, or the first round if there's none.
+  claim if typed is none and not rounds.is_empty() {
+    result is some(number)
+      and (number == 1 or review.is_slip(rounds[number - 1]))
+      and every later in number..rounds.size { not review.is_slip(rounds[later]) }
+  }
+
   number = match typed {
     some(digits) => try digits.parse_digits(10)
     none => review.last_slip(rounds) else 1

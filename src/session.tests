@@ -6,6 +6,19 @@ fn sample() -> Session {
   Session.new(duel, Rival { level: :waiter })
 }
 
+// Returns a sitting at the sample table, as if the waiters had made this duel's swaps in it.
+fn sitting_at(duel: Game, rival: Rival) -> Session {
+  var replayed = sample().duel, rounds = List<Round>()
+  for next in (duel.earlier + [duel.menu])[1..] {
+    swap = replayed.legal_swaps().first_where(swap => replayed.after(swap).menu == next)
+      else panic("not a duel at the sample table")
+    if replayed.to_move() == :player { rounds.push(Round.new(replayed, swap)) }
+    replayed.play(swap)
+  }
+
+  Session { duel, rival, rounds }
+}
+
 fn line_for(duel: Game, swap: Swap) -> Text {
   "{duel.menu[swap.first].spelling()} {duel.menu[swap.second].spelling()}"
 }
@@ -77,7 +90,7 @@ test "a winning swap ends the duel, with no reply" {
 test "the kitchen closes after the rival's swap in round 20, and one dish then wins" {
   var duel = sample().duel
   for _ in 0..38 { duel.play(quiet_swap(duel)) }
-  var sitting = Session.new(duel, Rival { level: :maitre })
+  var sitting = sitting_at(duel, Rival { level: :maitre })
   expect sitting.respond("table").starts_with("Round 20 of 20.") and not sitting.is_duel_over()
 
   lines = sitting.respond(line_for(duel, quiet_swap(duel))).lines()
@@ -192,7 +205,7 @@ test "an older table can't come back by a longer way round" {
   play(edit duel, "pie", "ride")
   play(edit duel, "cot", "ram")
   play(edit duel, "rye", "pied")
-  var sitting = Session.new(duel, Rival { level: :waiter })
+  var sitting = sitting_at(duel, Rival { level: :waiter })
   expect sitting.respond("rot cam") == "That would repeat an earlier table.\n{swap_prompt}"
   expect sitting.duel == duel
 }
