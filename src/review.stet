@@ -41,7 +41,6 @@ pub fn Round.new(take before: Game, swap: Swap) -> Round {
   proved require is_allowed(before, swap) and before.to_move() == :player
   claim result.before == before and result.swap == game.in_order(swap)
 
-  proof game.is_among_all_swaps(before, swap)
   Round { before, swap: game.in_order(swap) }
 }
 

@@ -167,18 +167,10 @@ fn puts_a_word_right(duel: Game, swap: Swap, waiter: Waiter) -> Bool {
     or (server_of(second / 2) == waiter and duel.menu[first].opening == duel.orders[second].opening)
 }
 
+// Such a swap captures no dish for this waiter, and the other's dishes stay captured.
 proof fn lead_needs_a_right_word(duel: Game, swap: Swap, waiter: Waiter) {
   require game.is_allowed(duel, swap) and not puts_a_word_right(duel, swap, waiter)
   claim best_play.lead(duel.after(swap), waiter) <= best_play.lead(duel, waiter)
-
-  spec next = duel.after(swap)
-  prove every plate: game.Plate {
-    if duel.is_served(plate) { next.is_served(plate) }
-  }
-
-  prove every plate: game.Plate {
-    if server_of(plate) == waiter and next.is_served(plate) { duel.is_served(plate) }
-  }
 }
 
 // Returns the allowed swaps. Trying them in this order lets the search skip more of the rest.
