@@ -28,14 +28,33 @@ Type two words to swap them. At table 4, `treat swilled` gives:
 `swaps` lists the allowed swaps, `hint` suggests a chain, and `rhymes cake` shows the words with that
 ending. There are also `table`, `help` and `quit`. The words and their sounds are in src/words.txt.
 
+## Reviewing and retrying
+`review` goes over your swaps, during a duel or after it:
+
+    The chef goes over your swaps:
+      1. lazed bride: open
+      2. saw rack: losing
+        A slip! Better (open): loop cashed, rack smash
+      3. sack snail: losing
+
+The chef looks six swaps ahead, counting both waiters' and the one that he's grading. A swap is
+`winning` if you can force a win within those six, `losing` if Gaston can, and otherwise `open`. A
+draw is no win. **An open swap can still lose later,** beyond the six that he sees. A slip is a swap
+made when another had a better grade.
+
+The program keeps running after a duel. `retry 2` then starts a new one from round 2, just as things
+stood, and `retry` alone goes to your last slip, or to round 1 if there's none. You can retry a retry
+too. `hint` looks three swaps ahead in the first duel and six in a retry, so if the review shows a
+winning swap in a round, you can retry that round and win by following the hints.
+
 ## What's proved
 The rules:
 - A swap is accepted just when both results are in the vocabulary, neither dish has been captured,
   the table is new and the duel isn't over.
 - A swap exchanges the two openings and nothing else. No opening or ending is ever added or lost.
-- No table comes twice, and every word on it or in an order is in the vocabulary.
+- No table comes twice in a duel, and every word on it or in an order is in the vocabulary.
 - A waiter's score is the number of their diners' dishes that match their orders, and a captured
-  dish stays captured.
+  dish stays captured for the rest of the duel.
 - A duel has at most 40 swaps. It has a result just when no swap is allowed, and the higher score wins.
 
 What's said:
@@ -46,7 +65,8 @@ What's said:
 
 Taking turns:
 - A line that names an allowed swap makes just that swap and then one reply by Gaston, or no reply
-  if it ends the duel. Any other line leaves the duel as it was.
+  if it ends the duel. Any other line but an accepted retry leaves the duel and its rounds as they
+  were. So a review changes nothing, and nor does a refused retry.
 - Until the duel is over, it's your turn whenever you're asked. No line sets the program thinking
   forever.
 
@@ -58,6 +78,16 @@ The computer's search, whose chain begins with the swap that Gaston makes:
   one word right. A draw counts as no lead, so he'll take one when he's behind.
 - If Gaston can force a win within his depth, his swap leads to the soonest one. If he can avoid or
   put off a loss within his depth, he does.
+
+Reviews and retries:
+- Each swap of yours is kept with the duel as it stood, and its grade is the one described above.
+- It's called a slip just when another allowed swap had a better grade. The better swaps are all
+  those that were allowed then and had the best grade, and no others.
+- A retry is accepted only after a duel, and only for a round in which you swapped. It brings back
+  the table, the score, the earlier tables and the rounds as they were then, and keeps Gaston as he
+  is. With no number, it goes to your last slip, or to round 1 if there's none.
+- A hint is a best chain of three swaps in the first duel, and of six in a retry. From a round that
+  had a winning swap, following a retry's hints wins within six swaps, whatever Gaston does.
 
 A dealt table has just its orders' sounds, and no two of its words share an ending. That every word
 starts wrong, with at least 12 first swaps and no capture among them, is checked on every deal: the
@@ -74,10 +104,15 @@ dealer tries again until it holds.
   test replays the printed swaps and menus, and compares them with the duel. The wording of a refusal
   is only tested too, and so is which one you get when several apply. No proof reads the game's fixed
   sentences, such as the help and the jokes.
+- **Reviews and retries.** That the review prints the grades and slips that were found, and their
+  order, is only tested. So is reading a retry's number, and that a retry is then answered word for
+  word as a fresh duel would be.
+- **Speed.** The slowest review of twenty rounds that has been found takes 0.7 s. test/long_reviews.py
+  times it with a loose limit, and says how to hold a real build to the 2 s that's allowed.
 - **Dealing.** That it finds a table at all is only tested. So is that a number keeps its table,
   for some 200 numbers. A test also fails on any change to the vocabulary, which can change a table.
 - **The levels.** That they look 1, 3 and 5 swaps ahead, and that looking further wins more duels.
 - **The command itself:** its options, its loop over the input and its exit codes.
 
-The search is proved not to crash, given enough memory and stack. The dealer and the printing aren't,
-and keep some checks at run time.
+The search is proved not to crash, given enough memory and stack. The rest, such as the dealer
+and the printing, isn't, and keeps some checks at run time.
