@@ -365,7 +365,10 @@ test "a retry names its round, and shows the table as it was then" {
     == "Back to round 2.\n{fresh.respond("table")}"
 }
 
-test "apart from hints, a retry is a fresh sitting with the same swaps" (seed: u16, picks: [u8]) {
+// This is enough for many duels, even if each lasts until closing time.
+type Picks = List<u8> where it.size <= 200
+
+test "apart from hints, a retry is a fresh sitting with the same swaps" (seed: u16, picks: Picks) {
   rival = Rival { level: :trainee, is_secretive: seed % 2 == 0 }
   var sitting = Session.new(deal(seed), rival), kept = List<Text>()
   for pick in picks {
