@@ -1,8 +1,9 @@
 # Notes
 
 ## Open questions about the spec
-- Is `retry 1 2` a retry with a wrong N? For now it's an unknown line, as `rhymes a b` is, so it gets
-  the list of commands and changes nothing.
+- May a draw be agreed when one waiter has captured more dishes? The ticket for `draw` has Gaston
+  accept after round 1 unless he sees a win, but rule 6 says that the leader wins, and the ticket
+  doesn't name that rule. For now he declines at 1-0 and 0-1. To allow it, rule 6 needs an exception.
 
 ## Rules that must always hold
 1. A swap is allowed just when both results are in the vocabulary, judged by the listed sounds, and
@@ -24,6 +25,10 @@
 10. Apart from its hints, a retry plays just as if I'd started afresh with the same table and Gaston,
     and made the same swaps up to that round.
 11. A review changes nothing, and names only swaps that were allowed then.
+12. A declined offer of a draw changes nothing, and costs no turn.
+13. Gaston never agrees to a draw when he sees a win: whichever swap I make, he can force one within
+    the 1, 3 or 5 swaps that his level looks ahead after mine, counting both waiters'.
+14. Grades, hints and Gaston's swaps take no account of offers, whether made or still to come.
 
 ## Other rules that a player would notice
 - Each waiter has three diners, and each diner wants one of the other waiter's dishes made over.
@@ -49,9 +54,15 @@
 - Under a slip, the review gives the best grade that I could have had, and all the swaps that had it.
   It writes and orders swaps as `swaps` had them then, however I typed mine.
 - A review of twenty rounds takes two seconds at most.
-- After a duel, `swaps`, `hint` and any line that's read as a swap get `The duel is over.`, even if
-  its words aren't on the table. `table` or a blank line repeats the ending.
+- `draw` alone offers a draw, as often as I like. `draw slake` is a swap.
+- Gaston declines in round 1, even a retry's, when he sees a win, and when the scores differ (see the
+  open question). Otherwise he accepts, even if I could have forced a win. A poker face doesn't matter.
+- An agreed draw ends the duel like any other ending. An offer isn't a swap, so it has no line in the
+  review, and its round can't be retried. A retry forgets the agreement.
+- After a duel, `swaps`, `hint`, `draw` and any line that's read as a swap get `The duel is over.`,
+  even if its words aren't on the table. `table` or a blank line repeats the ending.
 - A retry keeps the rounds before N, for its review and its own retries, and forgets the rest.
 - `retry` is refused while a duel is on, whatever N is. After one, N must be digits alone and a round
   in which I swapped. `02` is round 2, and `+2` is refused. A refused retry changes nothing.
+- `retry 1 2` is an unknown line, as `rhymes a b` is, so it gets the list of commands.
 - The exit code is 0 whoever wins, 2 for a wrong option, and 1 if input or output fails.
