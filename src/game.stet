@@ -28,6 +28,7 @@ pub type Game {
   pub readonly orders: Menu,
   pub readonly menu: Menu,
   pub readonly earlier: List<Menu>,
+  pub readonly is_draw_agreed: Bool = false,
 }
   // Only listed words are ever on the table or in an order, whoever has been swapping.
   claim every place in 0..word_count { @menu[place].is_listed() }
@@ -74,6 +75,7 @@ pub spec fn is_allowed(duel: Game, swap: Swap) -> Bool {
   captures(duel, :player) < 2
     and captures(duel, :rival) < 2
     and duel.earlier.size < 40
+    and not duel.is_draw_agreed
     and not is_captured(duel, swap.first / 2)
     and not is_captured(duel, swap.second / 2)
     and Word { opening: b.opening, ending: a.ending }.is_listed()
@@ -202,6 +204,8 @@ pub fn Game.has_enough_served(self) -> Bool {
   @score(:player) >= dishes_to_win or @score(:rival) >= dishes_to_win
 }
 
+pub fn Game.is_tied(self) -> Bool { @score(:player) == @score(:rival) }
+
 pub fn Game.is_closing_time(self) -> Bool { @earlier.size >= 2 * max_rounds }
 
 // Returns why this swap isn't allowed, or none if it is. It doesn't matter whose turn it is.
@@ -218,7 +222,7 @@ pub fn Game.refusal(self, swap: Swap) -> Refusal? {
       }
   }
 
-  if @has_enough_served() or @is_closing_time() { return :duel_over }
+  if @has_enough_served() or @is_closing_time() or @is_draw_agreed { return :duel_over }
   if @is_served(swap.first / 2) { return :already_served(swap.first) }
   if @is_served(swap.second / 2) { return :already_served(swap.second) }
   if @menu[swap.first].opening == @menu[swap.second].opening { return :same_opening }
@@ -262,6 +266,13 @@ pub fn Game.after(self, swap: Swap) -> Game {
   var next = copy self
   next.play(swap) catch _ { panic("the swap isn't allowed") }
   next
+}
+
+// Ends the duel as it stands. Whoever has captured more wins a duel, so only a tie can be drawn.
+pub fn Game.agree_to_draw(edit self) {
+  proved require @is_tied() and not is_over(self)
+
+  @is_draw_agreed = true
 }
 
 pub fn Game.legal_swaps(self) -> List<Swap> {

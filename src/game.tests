@@ -82,6 +82,14 @@ test "the kitchen closes after twenty rounds" {
   expect duel.outcome() == :drawn
 }
 
+test "an agreed draw ends the duel, and leaves the table as it is" {
+  var duel = sample()
+  duel.agree_to_draw()
+  expect duel.outcome() == :drawn
+  expect play(edit duel, "cot", "hake") fails :duel_over
+  expect duel.menu == sample().menu and duel.earlier.is_empty()
+}
+
 test "a table with an unlisted word can't be set" {
   var menu = sample().menu
   menu[11] = word("buck").with_opening_of(word("hake"))

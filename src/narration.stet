@@ -195,7 +195,9 @@ pub fn refusal(duel: Game, reason: Refusal) -> Text {
 }
 
 pub fn ending(duel: Game, outcome: Outcome) -> Text {
-  why = if duel.has_enough_served() {
+  why = if duel.is_draw_agreed {
+    "You agree to stop"
+  } else if duel.has_enough_served() {
     "Service is over"
   } else if duel.is_closing_time() {
     "The kitchen is closing"

@@ -80,3 +80,12 @@ test "two dishes each are told as a draw" {
     "It's a draw. You hake shands, and split the tips.",
   ]
 }
+
+test "an agreed draw is told with the score as it stands" {
+  var duel = table_of("hot cake, bold pie, red keen, ride dice, sweet ham, pink buck")
+  duel.agree_to_draw()
+  expect ending(duel, :drawn).lines() == [
+    "You agree to stop. Served: you 1, Gaston 1.",
+    "It's a draw. You hake shands, and split the tips.",
+  ]
+}
