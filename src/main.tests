@@ -244,6 +244,7 @@ test "each list of the commands has `review` and `retry` above `table`" with sce
         rhymes WORD  list the vocabulary's words with that ending
         review       go over your swaps with the chef
         retry N      after a duel, play again from round N
+        draw         offer Gaston a draw
         table        show the table again
       """
     expect run_command("--table 4", input: "help\none two three\n").stdout.count(listed) == 3

@@ -20,6 +20,7 @@ type Command =
   | rhymes(Text)
   | review
   | retry(Text?)
+  | offer_draw
   | show_table
   | help
   | quit
@@ -56,6 +57,7 @@ const commands = """
     rhymes WORD  list the vocabulary's words with that ending
     review       go over your swaps with the chef
     retry N      after a duel, play again from round N
+    draw         offer Gaston a draw
     table        show the table again
     help         show the rules and these commands
     quit         leave
@@ -125,13 +127,15 @@ pub fn Session.respond(edit self, line: Str) -> Text {
   claim @has_quit == (old @has_quit or parse(line) is :quit)
 
   answer = match parse(line) {
-    :swap(_, _) | :list_swaps | :hint if @is_duel_over() => narration.refusal(@duel, :duel_over)
+    :swap(_, _) | :list_swaps | :hint | :offer_draw if @is_duel_over() =>
+      narration.refusal(@duel, :duel_over)
     :swap(first, second) => @play_round(first, second)
     :list_swaps => narration.legal_swaps(@duel)
     :hint => @hint()
     :rhymes(spelling) => rhymes(spelling)
     :review => narration.review(@rounds)
     :retry(typed) => @retry(typed)
+    :offer_draw => @offer_draw()
     :show_table => @status()
     :help => "{rules}\n{commands}\n"
     :quit => return @quit()
@@ -157,6 +161,7 @@ fn parse(line: Str) -> Command {
     ["review"] => :review
     ["retry"] => :retry(none)
     ["retry", typed] => :retry(typed)
+    ["draw"] => :offer_draw
     ["rhymes", spelling] => :rhymes(spelling)
     ["swap", first, second] | [first, second] => :swap(first, second)
     else => :unknown
@@ -200,6 +205,23 @@ fn make(edit duel: Game, swap: Swap) -> Text {
   text = narration.move(duel, swap)
   duel = duel.after(swap)
   text
+}
+
+// Ends the duel if the rival accepts.
+fn Session.offer_draw(edit self) -> Text {
+  proved require not game.is_over(@duel)
+
+  if not @rival.accepts_draw(@duel) { return "Gaston shakes his head. Play on.\n" }
+  @duel.agree_to_draw()
+  @status()
+}
+
+// He plays on while the scores differ, since whoever has captured more has to win the duel.
+fn Rival.accepts_draw(self, duel: Game) -> Bool {
+  if duel.earlier.is_empty() or not duel.is_tied() { return false }
+
+  // His look ahead begins after the player's swap.
+  not search.can_force_win(duel, :rival, 1 + @level.depth)
 }
 
 fn Session.hint(self) -> Text {

@@ -238,7 +238,7 @@ test "no swap is made, listed or hinted once the duel is over" {
   var sitting = sample()
   _ = sitting.respond("bold keen")
   before = copy sitting
-  expect sitting.respond(each("cot hake", "no such", "swap no such", "swaps", "hint"))
+  expect sitting.respond(each("cot hake", "no such", "swap no such", "swaps", "hint", "draw"))
     == "The duel is over.\n{ending_prompt}"
   expect sitting == before
 }
@@ -270,6 +270,12 @@ test parse {
   "retry cot"         => :retry("cot")
   "retry 1 2"         => :unknown
   "swap retry 2"      => :swap("retry", "2")
+  "draw"              => :offer_draw
+  " DRAW, "           => :offer_draw
+  "draw slake"        => :swap("draw", "slake")
+  "slake draw"        => :swap("slake", "draw")
+  "swap draw"         => :swap("swap", "draw")
+  "draw it now"       => :unknown
   "table"             => :show_table
   " , "               => :show_table
   "help"              => :help
@@ -390,6 +396,76 @@ test "`hint` looks six swaps ahead in a retry, even from round 1" {
   var sitting = lost_sitting()
   _ = sitting.respond("retry 1")
   expect sitting.respond("hint").lines().count(line => line.contains(" -> ")) == 6
+}
+
+const declined = "Gaston shakes his head. Play on.\nYour swap? (two words, or help)\n"
+
+test "a draw is declined in round 1, and that changes nothing" {
+  var sitting = sample()
+  expect sitting.respond("draw") == declined and sitting == sample()
+}
+
+test "a draw is declined while either waiter leads, though Gaston sees no win" {
+  (first, second, score) = each(("cot", "hake", (1, 0)), ("hake", "ram", (0, 1)))
+  var duel = sample().duel
+  play(edit duel, "pie", "ride")
+  play(edit duel, first, second)
+  expect (duel.score(:player), duel.score(:rival)) == score
+  expect not can_force_win(duel, :rival, 4)
+
+  var sitting = sitting_at(duel, Rival { level: :waiter })
+  before = copy sitting
+  expect sitting.respond("draw") == declined and sitting == before
+}
+
+test "a draw is agreed even if I could have forced a win" {
+  var sitting = sitting_after(4, Rival { level: :waiter }, "snout tail, slack blow, hash dosed")
+  expect can_force_win(sitting.duel, :player, 3)
+  expect sitting.respond("draw").starts_with("You agree to stop.")
+}
+
+test "a retry forgets an agreed draw" {
+  var sitting = sitting_after(46, Rival { level: :waiter }, "draw slake, starred chuffed, draw")
+  expect sitting.respond("retry 2").starts_with("Back to round 2.\nRound 2 of 20.")
+  expect sitting == Session { ..sitting_after(46, sitting.rival, "draw slake"), is_retry: true }
+}
+
+// Offers a draw, and checks the answer by the words of the rules and a search of every chain.
+fn check_offer(before: Session) {
+  duel = before.duel
+  (mine, his) = (duel.score(:player), duel.score(:rival))
+  sees_win = duel.legal_swaps()
+    .all(swap => can_force_win(duel.after(swap), :rival, before.rival.level.depth))
+
+  var sitting = copy before
+  answer = sitting.respond("draw")
+  if before.rounds.is_empty() or sees_win or mine != his {
+    expect answer == declined and sitting == before
+  } else {
+    expect answer.lines() == [
+      "You agree to stop. Served: you {mine}, Gaston {his}.",
+      "It's a draw. You hake shands, and split the tips.",
+      "What now? (review, retry, or quit)",
+    ]
+    expect sitting.rounds == before.rounds
+  }
+}
+
+test "an offer in any round is answered as a plain search would" (seed: u16, picks: Picks) {
+  rival = Rival { level: each(Level.trainee, Level.waiter), is_secretive: seed % 2 == 0 }
+  var sitting = Session.new(deal(seed), rival)
+  for pick in picks {
+    if sitting.is_duel_over() { return }
+    check_offer(sitting)
+    swaps = sitting.duel.legal_swaps()
+    _ = sitting.respond(line_for(sitting.duel, swaps[Int(pick) % swaps.size]))
+  }
+}
+
+test "so it is at every level in the last rounds, when closing time cuts Gaston's look short" {
+  var duel = sample().duel
+  for _ in 0..each(34, 36, 38) { duel.play(quiet_swap(duel)) }
+  check_offer(sitting_at(duel, Rival { level: each(Level.all) }))
 }
 
 test "`help` shows the rules and the commands" {
