@@ -238,7 +238,7 @@ test "a slip's line has every swap with the best grade, in order" with scenarios
   })
 }
 
-test "each list of the commands has `review` and `retry` above `table`" with scenarios {
+test "each list of the commands has `review`, `retry` and `draw` above `table`" with scenarios {
   with_tool(() => {
     listed = """
         rhymes WORD  list the vocabulary's words with that ending
@@ -378,5 +378,97 @@ test "closing time counts in a review, and with no slip `retry` goes to round 1"
     expect said[21].starts_with("Back to round 20.\nRound 20 of 20. Served: you 0, Gaston 1.\n")
     expect said[22] == said[19] and said[22].contains("The kitchen is closing.")
     expect said[23].starts_with("Back to round 1.\n")
+  })
+}
+
+const declined = "Gaston shakes his head. Play on."
+
+fn agreed(dishes_each: Int) -> Text {
+  "You agree to stop. Served: you {dishes_each}, Gaston {dishes_each}.\n"
+    + "It's a draw. You hake shands, and split the tips."
+}
+
+test "`draw` is an offer only when it's the whole line" with scenarios {
+  with_tool(() => {
+    said = answers("--table 46 --poker-face", "draw\ndraw slake\nstarred chuffed\ndraw now\nDRAW\n")
+    expect said[0] == declined
+    expect said[1].starts_with("\nYou swap draw slake -> slaw drake.\n")
+    expect said[3..] == [`There's no "draw" on the table.`, agreed(1)]
+  })
+}
+
+test "after an agreed draw all is as after any duel, and the offer has no round" with scenarios {
+  with_tool(() => {
+    drawn = "draw slake\nstarred chuffed\ndraw\n"
+    rest = "table\n\ndraw\nswaps\nhint\nhot cake\nreview\nretry 3\nretry 2\nstarred chuffed\ndraw\n"
+    said = answers("--table 46 --poker-face", drawn + rest)
+    expect said[2..5].all(answer => answer == agreed(1))
+    expect said[5..9].all(answer => answer == "The duel is over.")
+    expect said[9] == review_of(["1. draw slake: open", "2. starred chuffed: open"])
+    expect said[10] == "Pick a round from 1 to 2."
+    expect said[11].starts_with("Back to round 2.\nRound 2 of 20. Served: you 0, Gaston 0.\n")
+    expect said[12..] == said[1..3]
+  })
+}
+
+test "the trainee declines a draw when he can win with his next swap" with scenarios {
+  with_tool(() => {
+    input = "ram honey\nham wake\ndraw\nretry 2\nham wake\nkite lamb\ndraw\n"
+    said = answers("--table 88 --level trainee", input)
+    expect said[2] == agreed(1) and said[6] == declined
+  })
+}
+
+test "the waiter declines a draw that the trainee accepts, and play goes on" with scenarios {
+  with_tool(() => {
+    (opening, rest) = ("ram honey\nham wake\n", "review\ntable\nkite lamb\n")
+    said = answers("--table 88 --poker-face", "{opening}draw\ndraw\n{rest}")
+    expect said[2] == declined and said[3] == declined
+    expect said[4..] == answers("--table 88 --poker-face", opening + rest)[2..]
+  })
+}
+
+test "the maitre declines a draw that the waiter accepts, poker face or not" with scenarios {
+  arguments = "--table 129" + each("", " --poker-face")
+  with_tool(() => {
+    expect answers(arguments, "fight link\ndraw\n")[1] == agreed(0)
+    expect answers("{arguments} --level maitre", "fight link\ndraw\nretry\n")[1..]
+      == [declined, "Finish this duel first."]
+  })
+}
+
+test "a draw is declined in a retry's round 1 too" with scenarios {
+  with_tool(() => {
+    said = answers("--table 129", "fight link\ndraw\nretry 1 2\nretry\ndraw\n")
+    expect said[2].starts_with("Type two words from the table, or one of these:\n")
+    expect said[3].starts_with("Back to round 1.\n") and said[4] == declined
+  })
+}
+
+test "a win that I gave up for a draw is still there in a retry" with scenarios {
+  with_tool(() => {
+    input = "wheat mare\nchum bard\ndraw\nreview\nretry 2\nchum bard\nhint\n"
+    said = answers("--table 123 --poker-face", input)
+    expect said[2] == agreed(1)
+    expect said[3] == review_of(["1. wheat mare: open", "2. chum bard: open"])
+    expect said[5] == said[1]
+    expect said[6].contains("  you: bum plight -> plum bite (raw plum for you)\n")
+  })
+}
+
+test "the stalled duel at table 7 can be drawn in round 5, or as late as round 20" with scenarios {
+  with_tool(() => {
+    swaps = """
+      bale treat, trout snap, rink stuffed, glide braised, stink pale, pied free, fry pea,
+      brink rail, rink stuffed, frail pied, pale brie, dyed fry, rink stuffed, frail bride,
+      fry pea, stale pie, pale dipped, brink pied, pale dye
+      """.split(',')
+      .map(swap => "{swap.trim()}\n")
+    rest = "draw\nretry 20\nretry 19\npale dye\nstink pale\ndraw\ntable\nretry 5\ndraw\n"
+    said = answers("--table 7 --poker-face", swaps.join("") + rest)[19..]
+    expect said[..2] == [agreed(1), "Pick a round from 1 to 19."]
+    expect said[5] == "The duel is over."
+    expect said[6].starts_with("The kitchen is closing. Served: you 1, Gaston 1.\n")
+    expect said[7].starts_with("Back to round 5.\n") and said[8] == agreed(1)
   })
 }
