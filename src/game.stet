@@ -42,6 +42,8 @@ pub type Game {
   claim every past in @earlier { has_same_sounds(past, @menu) }
   // The duel can't outlast twenty swaps each.
   claim @earlier.size <= 40
+  // No agreement takes a win from the waiter who has captured more.
+  claim if @is_draw_agreed { captures(self, :player) == captures(self, :rival) }
 
 // Each ending is where it was, and each opening is there as many times as it was.
 pub spec fn has_same_sounds(a: Menu, b: Menu) -> Bool {
@@ -96,12 +98,23 @@ pub spec fn is_allowed_chain(duel: Game, swaps: [Swap]) -> Bool {
   is_allowed(duel, swap) and is_allowed_chain(duel.after(swap), swaps[1..])
 }
 
+// A draw has been agreed, and nothing else has changed.
+pub spec fn is_agreed_draw(before: Game, after: Game) -> Bool {
+  after.is_draw_agreed
+    and after.orders == before.orders
+    and after.menu == before.menu
+    and after.earlier == before.earlier
+}
+
 // Returns none unless every word is listed.
 pub fn Game.start(orders: Menu, menu: Menu) -> Game? {
   claim (result is not none)
     == (menu.all(word => word.is_listed()) and orders.all(word => word.is_listed()))
   claim if result is some(duel) {
-    duel.orders == orders and duel.menu == menu and duel.earlier.is_empty()
+    duel.orders == orders
+      and duel.menu == menu
+      and duel.earlier.is_empty()
+      and not duel.is_draw_agreed
   }
 
   if not [orders, menu].all(words => words.all(word => word.is_listed())) { return none }
@@ -261,6 +274,7 @@ pub fn Game.after(self, swap: Swap) -> Game {
   claim result.menu == swapped(@menu, swap)
   claim result.earlier == @earlier + [@menu]
   claim result.orders == @orders
+  claim not result.is_draw_agreed
   claim result.to_move() != @to_move()
 
   var next = copy self
@@ -271,6 +285,8 @@ pub fn Game.after(self, swap: Swap) -> Game {
 // Ends the duel as it stands. Whoever has captured more wins a duel, so only a tie can be drawn.
 pub fn Game.agree_to_draw(edit self) {
   proved require @is_tied() and not is_over(self)
+  claim is_agreed_draw(old self, self)
+  claim @outcome() == :drawn
 
   @is_draw_agreed = true
 }

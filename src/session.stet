@@ -89,6 +89,23 @@ spec fn retried_round(sitting: Session, line: Str) -> Int? {
   if game.is_over(sitting.duel) { chosen_round(sitting.rounds, typed) } else { none }
 }
 
+// Whichever swap the player makes, the rival can force a win within his depth after it.
+spec fn sees_win(rival: Rival, duel: Game) -> Bool {
+  every swap: Swap {
+    if is_allowed(duel, swap) {
+      best_play.can_force_win(duel.after(swap), :rival, rival.level.depth)
+    }
+  }
+}
+
+spec fn is_accepted_offer(sitting: Session, line: Str) -> Bool {
+  parse(line) is :offer_draw
+    and not game.is_over(sitting.duel)
+    and not sitting.rounds.is_empty()
+    and best_play.lead(sitting.duel, :player) == 0
+    and not sees_win(sitting.rival, sitting.duel)
+}
+
 pub fn Session.new(take duel: Game, rival: Rival) -> Session {
   proved require duel.earlier.is_empty()
 
@@ -109,7 +126,8 @@ pub fn Session.greeting(self) -> Text { "{rules}\n{commands}\n\n{@status()}{@pro
 
 pub fn Session.respond(edit self, line: Str) -> Text {
   // A line makes just the swap that it names and then one reply, and the round is kept. Or it goes
-  // back to a round just as that was kept, and forgets the later ones. Any other changes nothing.
+  // back to a round just as that was kept, and forgets the later ones. Or it's an offer that ends
+  // the duel as it stands. Any other changes nothing.
   claim if named_swap(old @duel, line) is some(swap) and is_allowed(old @duel, swap) {
     is_round(old @duel, swap, @rival, @duel)
       and @rounds == old @rounds + [Round.new(old @duel, swap)]
@@ -118,9 +136,19 @@ pub fn Session.respond(edit self, line: Str) -> Text {
     @duel == (old @rounds)[number - 1].before
       and @rounds == (old @rounds)[..number - 1]
       and @is_retry
+  } else if is_accepted_offer(old self, line) {
+    game.is_agreed_draw(old @duel, @duel) and @rounds == old @rounds and @is_retry == old @is_retry
   } else {
     @duel == old @duel and @rounds == old @rounds and @is_retry == old @is_retry
   }
+
+  // No line talks the rival out of a win that he sees.
+  claim if @duel.is_draw_agreed and not (old @duel).is_draw_agreed {
+    parse(line) is :offer_draw and not sees_win(@rival, old @duel)
+  }
+
+  // No agreement outlives a retry.
+  claim if retried_round(old self, line) is not none { not @duel.is_draw_agreed }
 
   claim terminates
   claim @rival == old @rival
@@ -218,6 +246,9 @@ fn Session.offer_draw(edit self) -> Text {
 
 // He plays on while the scores differ, since whoever has captured more has to win the duel.
 fn Rival.accepts_draw(self, duel: Game) -> Bool {
+  proved require duel.to_move() == :player and not game.is_over(duel)
+  claim result == (not duel.earlier.is_empty() and duel.is_tied() and not sees_win(self, duel))
+
   if duel.earlier.is_empty() or not duel.is_tied() { return false }
 
   // His look ahead begins after the player's swap.
