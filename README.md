@@ -28,6 +28,17 @@ Type two words to swap them. At table 4, `treat swilled` gives:
 `swaps` lists the allowed swaps, `hint` suggests a chain, and `rhymes cake` shows the words with that
 ending. There are also `table`, `help` and `quit`. The words and their sounds are in src/words.txt.
 
+## Offering a draw
+If a duel stalls, `draw` offers Gaston a draw. He declines in round 1, and while either of you has
+captured more dishes. He also declines if he sees a win: whichever swap you make, he can force one
+within the 1, 3 or 5 swaps that he looks ahead after yours. That costs you no turn, and you may offer
+again. Otherwise he accepts, **even if you could have won:**
+
+    You agree to stop. Served: you 1, Gaston 1.
+    It's a draw. You hake shands, and split the tips.
+
+You can then review or retry, as after any duel.
+
 ## Reviewing and retrying
 `review` goes over your swaps, during a duel or after it:
 
@@ -65,8 +76,8 @@ What's said:
 
 Taking turns:
 - A line that names an allowed swap makes just that swap and then one reply by Gaston, or no reply
-  if it ends the duel. Any other line but an accepted retry leaves the duel and its rounds as they
-  were. So a review changes nothing, and nor does a refused retry.
+  if it ends the duel. Any other line but an accepted retry or draw leaves the duel and its rounds
+  as they were. So a review changes nothing, and nor does a refused retry or a declined offer.
 - Until the duel is over, it's your turn whenever you're asked. No line sets the program thinking
   forever.
 
@@ -75,9 +86,15 @@ The computer's search, whose chain begins with the swap that Gaston makes:
   leave. A chain stops short of its depth only if it ends the duel.
 - Each swap is as good as any that a search that skips nothing would find, at any depth. Where no
   end is in sight, "good" means the biggest lead, at 100 for a captured dish and 10 for a dish with
-  one word right. A draw counts as no lead, so he'll take one when he's behind.
+  one word right. A draw counts as no lead, so he'll swap his way to one when he's behind.
 - If Gaston can force a win within his depth, his swap leads to the soonest one. If he can avoid or
   put off a loss within his depth, he does.
+
+Draws:
+- Gaston accepts an offer just when the duel is on, round 1 is past, the scores are equal and he sees
+  no win. No other line ends a duel by agreement.
+- An agreement ends the duel as a draw, and leaves the table, the score and the rounds as they were.
+  A retry forgets it.
 
 Reviews and retries:
 - Each swap of yours is kept with the duel as it stood, and its grade is the one described above.
