@@ -180,6 +180,18 @@ fn most_promising_first(duel: Game) -> List<Swap> {
     if swap.first < swap.second and game.is_allowed(duel, swap) { result.has(swap) }
   }
 
+  claim if result.is_empty() { game.is_over(duel) }
+
+  // A swap that's allowed with its words the other way round is allowed as it's listed.
+  prove every swap: Swap {
+    if game.is_allowed(duel, swap) {
+      game.in_order(swap).first < game.in_order(swap).second
+        and game.is_allowed(duel, game.in_order(swap))
+    }
+  } by {
+    game.is_among_all_swaps(duel, swap)
+  }
+
   waiter = duel.to_move()
   rated = duel.legal_swaps().map(swap => (swap, standing(duel.after(swap), waiter)))
   rated.sorted_by(((_, lead)) => -lead).map(((swap, _)) => swap)
