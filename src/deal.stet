@@ -107,6 +107,7 @@ fn is_good_start(duel: Game) -> Bool {
         and duel.after(game.in_order(swap)) == duel.after(swap)
     }
   } by {
+    // `legal_swaps` has each pair just one way round.
     game.is_among_all_swaps(duel, swap)
   }
 

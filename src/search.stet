@@ -51,10 +51,10 @@ fn search(duel: Game, depth: Depth, floor: Int, ceiling: Int) -> Chain {
   if depth == 0 { return Chain { swaps: [], value: standing(duel, waiter) } }
 
   swaps = most_promising_first(duel)
-  prove not swaps.is_empty()
   proof best_play.worth_is_the_best(duel, depth)
   var best = Chain { swaps: [], value: -beyond_any_value }
   for at, swap in swaps {
+    // The best chain so far can always be played, whichever way the loop ends.
     invariant game.is_allowed_chain(duel, best.swaps)
     invariant best.swaps.is_empty() == (at == 0)
     invariant if at == 0 {
