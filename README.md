@@ -81,12 +81,13 @@ Taking turns:
 - Until the duel is over, it's your turn whenever you're asked. No line sets the program thinking
   forever.
 
-The computer's search, whose chain begins with the swap that Gaston makes:
+The computer's search. It finds a chain of swaps, and Gaston makes the first. Its depth is how many
+swaps it looks ahead:
 - Every swap of a chain is allowed by the same rules as yours, on the table that the ones before it
   leave. A chain stops short of its depth only if it ends the duel.
-- Each swap is as good as any that a search that skips nothing would find, at any depth. Where no
-  end is in sight, "good" means the biggest lead, at 100 for a captured dish and 10 for a dish with
-  one word right. A draw counts as no lead, so he'll swap his way to one when he's behind.
+- Each swap is as good as one found by trying every swap and reply, to the full depth. Where no end
+  is in sight, "good" means the biggest lead, at 100 for a captured dish and 10 for a dish with one
+  word right. A chain that ends in a draw counts as no lead, so he prefers it to staying behind.
 - If Gaston can force a win within his depth, his swap leads to the soonest one. If he can avoid or
   put off a loss within his depth, he does.
 
@@ -98,13 +99,13 @@ Draws:
 
 Reviews and retries:
 - Each swap of yours is kept with the duel as it stood, and its grade is the one described above.
-- It's called a slip just when another allowed swap had a better grade. The better swaps are all
+- A swap is a slip just when another allowed swap had a better grade. The better swaps are all
   those that were allowed then and had the best grade, and no others.
 - A retry is accepted only after a duel, and only for a round in which you swapped. It brings back
   the table, the score, the earlier tables and the rounds as they were then, and keeps Gaston as he
   is. With no number, it goes to your last slip, or to round 1 if there's none.
-- A hint is a best chain of three swaps in the first duel, and of six in a retry. From a round that
-  had a winning swap, following a retry's hints wins within six swaps, whatever Gaston does.
+- The chain that's found for a hint is a best one, and looks six swaps ahead in a retry. From a round
+  that had a winning swap, following those chains wins within six swaps, whatever Gaston does.
 
 A dealt table has just its orders' sounds, and no two of its words share an ending. That every word
 starts wrong, with at least 12 first swaps and no capture among them, is checked on every deal: the
@@ -116,20 +117,21 @@ dealer tries again until it holds.
   against a dictionary, so a word that's spelled like another rhyme ("tear", "fear") could be misfiled.
 - **What you type.** The proofs start from the command and the two spellings that a line is read as.
   Reading it is only tested, and so is that no two words are spelled alike.
-- **What's printed.** Each swap that's told, muttered or hinted is proved to be an allowed one. The
-  text is only tested, and so is that a muttered chain or a hint is the whole of the search's. One
-  test replays the printed swaps and menus, and compares them with the duel. The wording of a refusal
-  is only tested too, and so is which one you get when several apply. No proof reads the game's fixed
-  sentences, such as the help and the jokes.
-- **Reviews and retries.** That the review prints the grades and slips that were found, and their
-  order, is only tested. So is reading a retry's number, and that a retry is then answered word for
-  word as a fresh duel would be.
-- **Speed.** The slowest review of twenty rounds that has been found takes 0.7 s. test/long_reviews.py
-  times it with a loose limit, and says how to hold a real build to the 2 s that's allowed.
+- **What's printed.** Each swap that's told, muttered or hinted is proved to be an allowed one. But
+  it's only tested that the text shows what was worked out: the menus, the score, the verdict, the
+  answer to an offer, the chain behind a hint or a mutter, and the review's grades and slips. So is
+  which refusal you get when several apply. No proof reads the game's fixed sentences, such as the
+  help and the jokes.
+- **Retries.** It's only tested that `retry N` is accepted for each round in which you swapped, and
+  goes to round N and no other. So is that a retry then plays word for word as a fresh duel would.
+- **Speed.** A review of twenty rounds should take 2 s at most, but the slowest that has been found
+  takes 2.4 s (see REVIEWS.md). test/long_reviews.py times two quicker ones with a loose limit, and
+  says how to hold a real build to the 2 s.
 - **Dealing.** That it finds a table at all is only tested. So is that a number keeps its table,
   for some 200 numbers. A test also fails on any change to the vocabulary, which can change a table.
-- **The levels.** That they look 1, 3 and 5 swaps ahead, and that looking further wins more duels.
-- **The command itself:** its options, its loop over the input and its exit codes.
+- **Looking ahead.** It's only tested that the levels look 1, 3 and 5 swaps ahead, that the first
+  duel's hints look 3, and that looking further wins more duels.
+- **The command itself.** Its options, its loop over the input and its exit codes are only tested.
 
 The search is proved not to crash, given enough memory and stack. The rest, such as the dealer
 and the printing, isn't, and keeps some checks at run time.
