@@ -472,3 +472,41 @@ test "the stalled duel at table 7 can be drawn in round 5, or as late as round 2
     expect said[7].starts_with("Back to round 5.\n") and said[8] == agreed(1)
   })
 }
+
+test "the sounds of \"tarred\" are written -arred, on the table and in `rhymes`" with scenarios {
+  with_tool(() => {
+    [trays, rhymes] = answers("--table 85", "table\nrhymes hard\n") else panic("not two answers")
+    expect trays.lines()[5..] == [
+      "YOUR DISHES                             HIS DINERS WANT",
+      "  hashed blip    (h-ashed bl-ip)    ->  smashed dip       (sm-ashed d-ip)",
+      "  tarred smelly  (t-arred sm-elly)  ->  charred jelly     (ch-arred j-elly)",
+      "  chew sod       (ch-oo s-od)       ->  blue cod          (bl-oo k-od)",
+    ]
+    expect rhymes.lines() == [
+      "bard (b-arred)      charred (ch-arred)  guard (g-arred)",
+      "hard (h-arred)      jarred (j-arred)    card (k-arred)",
+      "lard (l-arred)      marred (m-arred)    shard (sh-arred)",
+      "scarred (sk-arred)  sparred (sp-arred)  starred (st-arred)",
+      "tarred (t-arred)    yard (y-arred)",
+    ]
+  })
+}
+
+test "the sounds of \"come\" are written -umb, on the table and in `rhymes`" with scenarios {
+  with_tool(() => {
+    [trays, round, rhymes] = answers("--table 424 --poker-face", "table\nbake come\nrhymes plum\n")
+      else panic("not three answers")
+    expect trays.contains(
+      "\n  brew come      (br-oo k-umb)     ->  blue plum         (bl-oo pl-umb)\n"
+    )
+    expect round.contains(
+      "\n  brew bum       (br-oo b-umb)     ->  blue plum         (bl-oo pl-umb)\n"
+    )
+    expect rhymes.lines()[..4] == [
+      "bum (b-umb)      chum (ch-umb)  dumb (d-umb)",
+      "drum (dr-umb)    gum (g-umb)    glum (gl-umb)",
+      "hum (h-umb)      come (k-umb)   crumb (kr-umb)",
+      "mum (m-umb)      numb (n-umb)   plum (pl-umb)",
+    ]
+  })
+}
