@@ -51,6 +51,34 @@ test "two sounds make a word just when the list says so" {
   }
 }
 
+// Slurs and obscenities that are short enough to be an opening and an ending, each written
+// backwards.
+const offensive_words = """
+  cips diy drat drut ekid ekik ekyd epar erohw etihs gaf gahs gals gin gnom gow ikap kcid kcirp
+  kcoc kcuf knaks knaw knihc koog koops muc nooc nrop ogad omoh paj parc pow pyg ssip tawt tihs
+  tit tnuc tuark tuls zaps zzij
+  """
+
+// Evens out the ways to spell one sound, so that "k-at" reads as "cat" does.
+fn as_read(text: Str) -> Text {
+  var plain = text.replace("-", "")
+  for (letters, sound) in [("ce", "se"), ("ck", "k"), ("c", "k"), ("wh", "w"), ("pp", "p")] {
+    plain = plain.replace(letters, sound)
+  }
+
+  plain
+}
+
+test "no word reads as a slur or an obscenity, by its spelling or by the sounds shown for it" {
+  offensive =
+    offensive_words.words().map(backwards => as_read(backwards.bytes.reversed().utf8_lossy()))
+  culprits = all_words().filter(listed => {
+    offensive.has(as_read(listed.spelling())) or offensive.has(as_read(listed.sounds()))
+  })
+
+  expect culprits.map(listed => listed.spelling()) == []
+}
+
 // The rest of this file works out each word's sounds a second way, from its spelling.
 
 // Splits a spelling before its first vowel sound, as in "squ" and "are".
