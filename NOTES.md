@@ -16,7 +16,7 @@
 6. Every duel ends, and whoever has captured more dishes wins it. The first to serve two dishes wins,
    and the kitchen closes after 20 rounds.
 7. A table's number always gives the same dishes and orders, since players pass it on. So the
-   vocabulary is frozen.
+   vocabulary's words, their spellings and their order are frozen.
 8. Apart from quoting what I typed, the game never prints an opening and an ending joined together
    unless they make a word of the vocabulary, since they could make a slur or an oath. Its fixed
    jokes, such as "Nood gight!", are written by hand, and aren't joined from its sounds.
@@ -42,6 +42,8 @@
 - The computer prints the menus of the chain that it chose, and no others.
 - `rhymes` lists all of the vocabulary's words with an ending, even those that never come to a table.
 - Equal scores at the end are a draw, even when one swap gives both waiters their second dish.
+- The sounds beside a word mustn't read as a slur or an oath. So the ending of "hard" is always
+  written `-arred`, and that of "plum" `-umb`.
 - Words that sound alike are one word with one spelling, so "pear" is listed and "pair" isn't.
   Every word has an opening, so "ice" and "eel" aren't listed.
 - A table is dealt by scrambling the orders, so it holds just the sounds that they need. Every word

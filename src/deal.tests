@@ -62,7 +62,7 @@ test "the vocabulary has the words and sounds that the tables were numbered with
   entries = vocabulary.all_words().map(word => "{word.spelling()} {word.sounds()}")
   expect entries.size == 1210
   expect codec.hex(sha256.sha256(entries.sorted().join("\n")))
-    == "183ca702890a22689fd7cf12ac9cd988cc1a110ed4c326965578a7f82365cfca"
+    == "2c5189765be71969fd6c3292903f2be2ecb389ddd552dd1c490670e44c5e45bb"
 }
 
 test "every ending in the vocabulary can come to the table" {

@@ -107,14 +107,14 @@ const irregular_entries = "sh:chic j:gee j:gene s:scene t:thyme t:two h:who y:ew
 // Each ending, and how it's spelled in the words that don't spell it as its heading does.
 const other_spellings = """
   -ack ak aque, -ail ale aille eil, -ain ane eign ein, -air ear are ayer, -ake eak, -am amb,
-  -app ap, -ape epe, -ard arred uard, -art eart, -ate ait eight eat aight, -azed aised ased,
+  -app ap, -ape epe, -arred ard uard, -art eart, -ate ait eight eat aight, -azed aised ased,
   -each eech, -eamed eemed emed, -ed ead aid, -ee ie ea e ey i, -eek eak ique ic iek, -eel eal iel,
   -een ean ene, -eer ear ere ier eir, -eet eat, -eeze ees eese eas eys ease is eaze, -elly eli,
   -erry ery, -ickle ickel, -ide yed ied uide, -illed uild, -ime imb yme, -ine ign ein, -ink inc,
   -ipped ypt ipt, -ite ight eight, -oast osed ost ossed, -ock ok, -od ad, -oh eau ow ough oe o ew,
   -oked oaked, -old oled olled, -ole owl oll oal, -oo ue ew o u oup oux oe ewe, -oodle udel,
   -oop upe oup, -oose euce uice ousse uce use, -op ap, -opped apped, -orn ourn, -ot at att acht,
-  -out oubt ought, -ower our, -own oun, -ude ooed ewed ood ued ewd, -uffed oughed uft, -um umb ome,
+  -out oubt ought, -ower our, -own oun, -ude ooed ewed ood ued ewd, -uffed oughed uft, -umb um ome,
   -un one on, -unny oney, -ut utt, -ye uy y igh ie
   """
 

@@ -1,6 +1,7 @@
 # The game's vocabulary. Each line has an ending, and then OPENING:WORD for each word that ends so.
 # These are sounds and not letters: "k" opens both "cake" and "kale", and "steak" ends in "-ake".
 # Words that sound alike (pear, pair) are one word, and have one spelling here.
+# Players see these sounds, so each ending is written to read harmlessly after each of its openings.
 -ab      bl:blab d:dab dr:drab fl:flab g:gab gr:grab j:jab k:cab kr:crab l:lab n:nab sk:scab sl:slab st:stab t:tab
 -ack     b:back bl:black fl:flak h:hack j:jack kl:clack kr:crack kw:quack l:lack n:knack p:pack pl:plaque r:rack s:sack sh:shack sl:slack sm:smack sn:snack st:stack t:tack tr:track w:whack y:yak
 -ail     b:bale br:braille d:dale f:fail fl:flail fr:frail g:gale gr:grail h:hail j:jail k:kale kw:quail m:mail n:nail p:pale r:rail s:sail sh:shale sk:scale sn:snail st:stale t:tail tr:trail v:veil w:whale
@@ -11,7 +12,7 @@
 -am      d:dam dr:dram gl:glam gr:gram h:ham j:jam k:cam kl:clam kr:cram l:lamb pr:pram r:ram sh:sham sk:scam skr:scram sl:slam sp:spam sw:swam tr:tram w:wham y:yam
 -app     ch:chap fl:flap g:gap k:cap kl:clap l:lap m:map n:nap r:wrap s:sap skr:scrap sl:slap sn:snap str:strap t:tap tr:trap y:yap z:zap
 -ape     dr:drape g:gape gr:grape j:jape k:cape kr:crepe n:nape sh:shape skr:scrape t:tape v:vape
--ard     b:bard ch:charred g:guard h:hard j:jarred k:card l:lard m:marred sh:shard sk:scarred sp:sparred st:starred t:tarred y:yard
+-arred   b:bard ch:charred g:guard h:hard j:jarred k:card l:lard m:marred sh:shard sk:scarred sp:sparred st:starred t:tarred y:yard
 -art     ch:chart d:dart f:fart h:heart k:cart m:mart p:part sm:smart st:start t:tart
 -ash     b:bash br:brash d:dash fl:flash g:gash h:hash k:cash kl:clash kr:crash l:lash m:mash n:gnash r:rash s:sash sl:slash sm:smash spl:splash st:stash thr:thrash tr:trash
 -ashed   b:bashed d:dashed fl:flashed g:gashed h:hashed k:cashed kl:clashed kr:crashed l:lashed m:mashed n:gnashed sl:slashed sm:smashed spl:splashed st:stashed thr:thrashed tr:trashed
@@ -66,7 +67,7 @@
 -uck     b:buck ch:chuck d:duck kl:cluck l:luck m:muck p:puck pl:pluck r:ruck s:suck sh:shuck sn:snuck st:stuck str:struck t:tuck tr:truck y:yuck
 -ude     b:booed br:brewed ch:chewed d:dude f:food gl:glued k:cooed kl:clued kr:crude l:lewd m:mood n:nude pr:prude r:rude s:sued sh:shooed shr:shrewd skr:screwed sn:snood st:stewed str:strewed w:wooed
 -uffed   b:buffed bl:bluffed ch:chuffed fl:fluffed h:huffed k:cuffed m:muffed p:puffed r:roughed sk:scuffed sl:sloughed sn:snuffed st:stuffed t:tuft
--um      b:bum ch:chum d:dumb dr:drum g:gum gl:glum h:hum k:come kr:crumb m:mum n:numb pl:plum r:rum s:sum sk:scum skr:scrum sl:slum str:strum sw:swum t:tum th:thumb thr:thrum y:yum
+-umb     b:bum ch:chum d:dumb dr:drum g:gum gl:glum h:hum k:come kr:crumb m:mum n:numb pl:plum r:rum s:sum sk:scum skr:scrum sl:slum str:strum sw:swum t:tum th:thumb thr:thrum y:yum
 -un      b:bun d:done f:fun g:gun n:nun p:pun r:run s:sun sh:shun sp:spun st:stun t:ton w:won
 -unny    b:bunny f:funny h:honey m:money p:punny r:runny s:sunny
 -ut      b:but g:gut gl:glut h:hut j:jut k:cut m:mutt n:nut p:putt r:rut sh:shut str:strut t:tut
