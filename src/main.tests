@@ -510,3 +510,19 @@ test "the sounds of \"come\" are written -umb, on the table and in `rhymes`" wit
     ]
   })
 }
+
+test "a table that can make \"teen\", \"trash\" or \"scum\" never comes up at random"
+    with scenarios {
+  with_tool(() => {
+    for number in [65830, 911124, 5737, 4] { Random.below.answer_next(number) }
+    expect run_command("", input: "") == run_command("--table 4", input: "")
+  })
+}
+
+test "such a table is still dealt by its number, and allows the same swaps" with scenarios {
+  with_tool(() => {
+    [trays, round] = answers("--table 5737", "table\nplaque blot\n") else panic("not two answers")
+    expect trays.contains("\n  plaque trash   (pl-ack tr-ash)   ->  black hash ")
+    expect round.starts_with("\nYou swap plaque blot -> black plot.\n")
+  })
+}
