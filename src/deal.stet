@@ -17,6 +17,9 @@ const foods = listed_words("""
   sole soup sprout steak stew stock strudel tart tea toast trout veal wine wing wrap yam
   """)
 
+// Each is innocent alone, but makes an offensive dish after some of the other words.
+pub const risky_words = listed_words("teen trash scum")
+
 // Some orders can hardly be scrambled, so after this many swaps the diners order again.
 const max_scrambling_swaps = 60
 

@@ -2,6 +2,7 @@
 import cli
 import io
 import ./deal { deal }
+import ./game { Menu }
 import ./session { Level, Rival, Session }
 
 // A word duel: swap opening sounds to turn a rival waiter's dishes into your diners' orders.
@@ -15,6 +16,21 @@ Options is cli.Cli { level as "--level", seed as "--table N" }
 
 // A random table gets a short number, so that it's easy to pass on to a friend.
 const random_tables = 1_000_000
+
+// No swaps can put one of these words on this table, since none adds a sound to it.
+spec fn stays_polite(start: Menu) -> Bool {
+  every menu: Menu {
+    if game.has_same_sounds(start, menu) {
+      every word in menu { not deal.risky_words.has(word) }
+    }
+  }
+}
+
+fn random_table() -> Int {
+  claim 0 <= result < 1_000_000 and stays_polite(deal(result).menu)
+
+  Random.below(random_tables)
+}
 
 fn play(seed: Int, rival: Rival) {
   var sitting = Session.new(deal(seed), rival), input = io.stdin()
@@ -32,13 +48,20 @@ fn play(seed: Int, rival: Rival) {
 
 // Returns the exit code, and fails if the input or the output does.
 fn run_command_line(arguments: [Str]) -> u8 {
+  // A duel's number is the one that was typed, or else one that was screened.
+  claim before play(seed, _) {
+    any cli.parse<Options>(_, _) returned options {
+      options.seed == seed or (options.seed is none and random_table() returned seed)
+    }
+  }
+
   options = cli.parse<Options>("waiters", arguments) catch e {
     if e.reason is not :help { return io.report(2, "waiters: {e} (see --help)") }
     io.write_stdout(e.help.map(line => "{line}\n").join(""))
     return 0
   }
 
-  seed = options.seed else Random.below(random_tables)
+  seed = options.seed else random_table()
   play(seed, Rival { level: options.level, is_secretive: options.poker_face })
   0
 }

@@ -41,6 +41,7 @@ pub type Session {
   // There's a round for each swap of the player's in this duel, in order.
   claim @rounds.size == (@duel.earlier.size + 1) / 2
   claim every at, round in @rounds { round.before.earlier.size == 2 * at }
+  claim every round in @rounds { game.has_same_sounds(round.before.menu, @duel.menu) }
 
 const rules = """
   Swap the opening sounds of any two words: "cot hake" makes "hot cake". Both
@@ -141,6 +142,9 @@ pub fn Session.respond(edit self, line: Str) -> Text {
   } else {
     @duel == old @duel and @rounds == old @rounds and @is_retry == old @is_retry
   }
+
+  // No line brings a new sound to the table, not even a retry.
+  claim game.has_same_sounds((old @duel).menu, @duel.menu)
 
   // No line talks the rival out of a win that he sees.
   claim if @duel.is_draw_agreed and not (old @duel).is_draw_agreed {
