@@ -29,6 +29,8 @@
 13. Gaston never agrees to a draw when he sees a win: whichever swap I make, he can force one within
     the 1, 3 or 5 swaps that his level looks ahead after mine, counting both waiters'.
 14. Grades, hints and Gaston's swaps take no account of offers, whether made or still to come.
+15. In a duel that I start without a number, "teen", "trash" and "scum" never come to the table,
+    whatever is swapped or retried.
 
 ## Other rules that a player would notice
 - Each waiter has three diners, and each diner wants one of the other waiter's dishes made over.
@@ -48,6 +50,9 @@
   Every word has an opening, so "ice" and "eel" aren't listed.
 - A table is dealt by scrambling the orders, so it holds just the sounds that they need. Every word
   starts wrong, there are at least 12 first swaps, and none of them captures.
+- With no number, a table that has both the opening and the ending of "teen", "trash" or "scum", on
+  any plates, is ruled out, even if no chain of swaps could join them. Every other from 0 to 999,999
+  is equally likely. `--table N` deals any table, and `rhymes` still lists those words.
 - No two words on a table share an ending, so each dish can become only the order shown beside it.
 - Capitals and commas in a typed line don't matter, `swap A B` is the same as `A B`, and a blank line
   shows the table. The end of the input is the same as `quit`.

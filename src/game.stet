@@ -52,6 +52,16 @@ pub spec fn has_same_sounds(a: Menu, b: Menu) -> Bool {
   }
 }
 
+pub proof fn no_opening_is_new(before: Menu, after: Menu, place: Place) {
+  require has_same_sounds(before, after)
+  claim before.any(word => word.opening == after[place].opening)
+
+  spec sound = after[place].opening
+  count_range(after, word => word.opening == sound)
+  prove before.count(word => word.opening == sound) > 0
+  count_range(before, word => word.opening == sound)
+}
+
 spec fn is_captured(duel: Game, plate: Plate) -> Bool {
   every place in 0..word_count {
     if place / 2 == plate { duel.menu[place] == duel.orders[place] }

@@ -2,7 +2,6 @@
 import cli
 import io
 import ./deal { deal }
-import ./game { Menu }
 import ./session { Level, Rival, Session }
 
 // A word duel: swap opening sounds to turn a rival waiter's dishes into your diners' orders.
@@ -17,19 +16,14 @@ Options is cli.Cli { level as "--level", seed as "--table N" }
 // A random table gets a short number, so that it's easy to pass on to a friend.
 const random_tables = 1_000_000
 
-// No swaps can put one of these words on this table, since none adds a sound to it.
-spec fn stays_polite(start: Menu) -> Bool {
-  every menu: Menu {
-    if game.has_same_sounds(start, menu) {
-      every word in menu { not deal.risky_words.has(word) }
-    }
-  }
-}
-
+// It draws afresh after a table that's ruled out, so the rest are all equally likely.
 fn random_table() -> Int {
-  claim 0 <= result < 1_000_000 and stays_polite(deal(result).menu)
+  claim 0 <= result < 1_000_000 and deal.stays_polite(deal(result).menu)
 
-  Random.below(random_tables)
+  loop {
+    seed = Random.below(random_tables)
+    if not deal.has_risky_sounds(deal(seed).menu) { return seed }
+  }
 }
 
 fn play(seed: Int, rival: Rival) {

@@ -511,15 +511,40 @@ test "the sounds of \"come\" are written -umb, on the table and in `rhymes`" wit
   })
 }
 
+type Drawn = Int where 0 <= it < 1_000_000
+
 test "a table that can make \"teen\", \"trash\" or \"scum\" never comes up at random"
     with scenarios {
   with_tool(() => {
-    for number in [65830, 911124, 5737, 4] { Random.below.answer_next(number) }
-    expect run_command("", input: "") == run_command("--table 4", input: "")
+    for number in [65830, 911124, 5737, 999_999] { Random.below.answer_next(number) }
+    expect run_command("", input: "") == run_command("--table 999999", input: "")
   })
 }
 
-test "such a table is still dealt by its number, and allows the same swaps" with scenarios {
+test "a number that's drawn is kept unless its table has a risky word's two sounds" (first: Drawn)
+    with scenarios {
+  with_tool(() => {
+    // These are a run of numbers because most tables are kept.
+    for number in first..min(first + 8, 1_000_000) {
+      numbered = run_command("--table {number}", input: "")
+      is_ruled_out = [("t-", "-een"), ("tr-", "-ash"), ("sk-", "-umb")].any(((opening, ending)) => {
+        sounds = numbered.stdout.replace("(", " ").replace(")", " ").words().list()
+        sounds.any(shown => shown.starts_with(opening))
+          and sounds.any(shown => shown.ends_with(ending))
+      })
+
+      Random.below.answer_next(number)
+      if is_ruled_out { Random.below.answer_next(999_999) }
+      expect run_command("", input: "")
+        == if is_ruled_out { run_command("--table 999999", input: "") } else { numbered }
+    }
+
+    expect Random.below.calls.all(call => call.args.n == 1_000_000)
+  })
+}
+
+test "a table that's ruled out is still dealt by its number, and allows the same swaps"
+    with scenarios {
   with_tool(() => {
     [trays, round] = answers("--table 5737", "table\nplaque blot\n") else panic("not two answers")
     expect trays.contains("\n  plaque trash   (pl-ack tr-ash)   ->  black hash ")
