@@ -551,3 +551,34 @@ test "a table that's ruled out is still dealt by its number, and allows the same
     expect round.starts_with("\nYou swap plaque blot -> black plot.\n")
   })
 }
+
+const needs_equal_scores = "Gaston shakes his head. A draw needs equal scores. Play on."
+
+test "when Gaston leads and sees no win, he says that a draw needs equal scores" with scenarios {
+  with_tool(() => {
+    input = "draw\ncrypt streamed\nstripped poodle\ndraw\nDRAW\ntable\nreview\n"
+    said = answers("--table 49 --poker-face", input)
+    expect said[0] == declined and said[3..5] == [needs_equal_scores, needs_equal_scores]
+    expect said[5].starts_with("Round 3 of 20. Served: you 0, Gaston 1.\n")
+    expect said[6] == review_of(["1. crypt streamed: open", "2. stripped poodle: open"])
+  })
+}
+
+test "he says so when I lead" with scenarios {
+  with_tool(() => {
+    input = "ruck deign\nnude raw\ndude bread\ndead stuck\nbrake stead\ndraw\nhint\n"
+    said = answers("--table 50 --poker-face", input)
+    expect said[4].contains("Served: you 1, Gaston 0.") and said[5] == needs_equal_scores
+    expect said[6].contains("chain:\n  you: bread roiled -> red broiled\n")
+  })
+}
+
+test "he says so when he sees a win, and in a retry, but not after a duel" with scenarios {
+  with_tool(() => {
+    input = "lazed bride\nsaw rack\ndraw\nsack snail\ndraw\nretry 2\ndraw\nretry\n"
+    [_, _, doomed, _, over, _, retried, last] =
+      answers("--table 29 --poker-face", input) else panic("not eight answers")
+    expect [doomed, over, retried, last]
+      == [needs_equal_scores, "The duel is over.", needs_equal_scores, "Finish this duel first."]
+  })
+}
