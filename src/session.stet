@@ -151,6 +151,16 @@ pub fn Session.respond(edit self, line: Str) -> Text {
     parse(line) is :offer_draw and not sees_win(@rival, old @duel)
   }
 
+  // An offer that's declined is blamed on the score just when the scores differ.
+  claim if parse(line) is :offer_draw and not game.is_over(@duel) {
+    result
+      == if best_play.lead(old @duel, :player) == 0 {
+        "Gaston shakes his head. Play on.\n" + swap_prompt
+      } else {
+        "Gaston shakes his head. A draw needs equal scores. Play on.\n" + swap_prompt
+      }
+  }
+
   // No agreement outlives a retry.
   claim if retried_round(old self, line) is not none { not @duel.is_draw_agreed }
 

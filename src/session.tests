@@ -400,6 +400,9 @@ test "`hint` looks six swaps ahead in a retry, even from round 1" {
 
 const declined = "Gaston shakes his head. Play on.\nYour swap? (two words, or help)\n"
 
+const needs_equal_scores = "Gaston shakes his head. A draw needs equal scores. Play on.\n"
+  + "Your swap? (two words, or help)\n"
+
 test "a draw is declined in round 1, and that changes nothing" {
   var sitting = sample()
   expect sitting.respond("draw") == declined and sitting == sample()
@@ -415,7 +418,7 @@ test "a draw is declined while either waiter leads, though Gaston sees no win" {
 
   var sitting = sitting_at(duel, Rival { level: :waiter })
   before = copy sitting
-  expect sitting.respond("draw") == declined and sitting == before
+  expect sitting.respond("draw") == needs_equal_scores and sitting == before
 }
 
 test "a draw is agreed even if I could have forced a win" {
@@ -439,7 +442,9 @@ fn check_offer(before: Session) {
 
   var sitting = copy before
   answer = sitting.respond("draw")
-  if before.rounds.is_empty() or sees_win or mine != his {
+  if mine != his {
+    expect answer == needs_equal_scores and sitting == before
+  } else if before.rounds.is_empty() or sees_win {
     expect answer == declined and sitting == before
   } else {
     expect answer.lines() == [
@@ -466,6 +471,20 @@ test "so it is at every level in the last rounds, when closing time cuts Gaston'
   var duel = sample().duel
   for _ in 0..each(34, 36, 38) { duel.play(quiet_swap(duel)) }
   check_offer(sitting_at(duel, Rival { level: each(Level.all) }))
+}
+
+test "no line but an offer in a duel is told that a draw needs equal scores" (
+  seed: u16,
+  picks: Picks,
+) {
+  others: List<Str> = ["swaps", "hint", "table", "help", "retry 1", "draw draw", "draw it now"]
+  var sitting = Session.new(deal(seed), Rival { level: :trainee })
+  for pick in picks {
+    swaps = sitting.duel.legal_swaps().map(swap => line_for(sitting.duel, swap))
+    line = if swaps.is_empty() { "draw" } else { swaps[Int(pick) % swaps.size] }
+    expect not sitting.respond(line).contains("equal scores")
+    expect not sitting.respond(others[Int(pick) % others.size]).contains("equal scores")
+  }
 }
 
 test "`help` shows the rules and the commands" {
