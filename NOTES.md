@@ -1,9 +1,7 @@
 # Notes
 
 ## Open questions about the spec
-- May a draw be agreed when one waiter has captured more dishes? The ticket for `draw` has Gaston
-  accept after round 1 unless he sees a win, but rule 6 says that the leader wins, and the ticket
-  doesn't name that rule. For now he declines at 1-0 and 0-1. To allow it, rule 6 needs an exception.
+None.
 
 ## Rules that must always hold
 1. A swap is allowed just when both results are in the vocabulary, judged by the listed sounds, and
@@ -13,8 +11,8 @@
 4. The computer plays by my rules and with my words, and always moves when it can.
 5. A dish is captured just when it matches its order, and within a duel nobody can take it back. It
    goes to its diner's waiter, whoever made the swap.
-6. Every duel ends, and whoever has captured more dishes wins it. The first to serve two dishes wins,
-   and the kitchen closes after 20 rounds.
+6. Every duel ends, and whoever has captured more dishes wins it, with no exception. The first to
+   serve two dishes wins, and the kitchen closes after 20 rounds.
 7. A table's number always gives the same dishes and orders, since players pass it on. So the
    vocabulary's words, their spellings and their order are frozen.
 8. Apart from quoting what I typed, the game never prints an opening and an ending joined together
@@ -31,6 +29,8 @@
 14. Grades, hints and Gaston's swaps take no account of offers, whether made or still to come.
 15. In a duel that I start without a number, "teen", "trash" and "scum" never come to the table,
     whatever is swapped or retried.
+16. Gaston says that a draw needs equal scores just when I offer one during a duel and the scores
+    differ, whoever leads and whether or not he sees a win.
 
 ## Other rules that a player would notice
 - Each waiter has three diners, and each diner wants one of the other waiter's dishes made over.
@@ -62,8 +62,8 @@
   It writes and orders swaps as `swaps` had them then, however I typed mine.
 - A review of twenty rounds takes two seconds at most.
 - `draw` alone offers a draw, as often as I like. `draw slake` is a swap.
-- Gaston declines in round 1, even a retry's, when he sees a win, and when the scores differ (see the
-  open question). Otherwise he accepts, even if I could have forced a win. A poker face doesn't matter.
+- Gaston declines in round 1, even a retry's, when he sees a win, and when the scores differ.
+  Otherwise he accepts, even if I could have forced a win. A poker face doesn't matter.
 - An agreed draw ends the duel like any other ending. An offer isn't a swap, so it has no line in the
   review, and its round can't be retried. A retry forgets the agreement.
 - After a duel, `swaps`, `hint`, `draw` and any line that's read as a swap get `The duel is over.`,

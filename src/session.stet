@@ -253,17 +253,22 @@ fn make(edit duel: Game, swap: Swap) -> Text {
 fn Session.offer_draw(edit self) -> Text {
   proved require not game.is_over(@duel)
 
+  // Whoever has captured more has to win the duel.
+  if not @duel.is_tied() {
+    return "Gaston shakes his head. A draw needs equal scores. Play on.\n"
+  }
+
   if not @rival.accepts_draw(@duel) { return "Gaston shakes his head. Play on.\n" }
   @duel.agree_to_draw()
   @status()
 }
 
-// He plays on while the scores differ, since whoever has captured more has to win the duel.
+// Whether he'd agree to end a tied duel.
 fn Rival.accepts_draw(self, duel: Game) -> Bool {
   proved require duel.to_move() == :player and not game.is_over(duel)
-  claim result == (not duel.earlier.is_empty() and duel.is_tied() and not sees_win(self, duel))
+  claim result == (not duel.earlier.is_empty() and not sees_win(self, duel))
 
-  if duel.earlier.is_empty() or not duel.is_tied() { return false }
+  if duel.earlier.is_empty() { return false }
 
   // His look ahead begins after the player's swap.
   not search.can_force_win(duel, :rival, 1 + @level.depth)
