@@ -582,3 +582,35 @@ test "he says so when he sees a win, and in a retry, but not after a duel" with 
       == [needs_equal_scores, "The duel is over.", needs_equal_scores, "Finish this duel first."]
   })
 }
+
+test "a table that's lost from the start has no slip to retry" with scenarios {
+  with_tool(() => {
+    input = "watt hock\nwok crypt\ncrock stab\nreview\nretry\n"
+    said = answers("--table 143358 --level maitre --poker-face", input)
+    expect said[3]
+      == review_of(["1. watt hock: losing", "2. wok crypt: losing", "3. crock stab: losing"])
+    expect said[4].starts_with("Back to round 1.\n")
+  })
+}
+
+// test/long_reviews.py times this one.
+test "a long duel of unpunished slips has its grades and its better swaps" with scenarios {
+  set_time_limit(120s)
+  with_tool(() => {
+    swaps = """
+      line wed, tram led, dripped rye, ripped weight, rye drip, wide dram, wham lie, lied dripped,
+      drip doubt, dyed tread, roast dare, lipped pear, dram why, rate pear, lied drought,
+      dripped why, pate rip, dram lout, wham rare, lied dripped
+      """.split(',')
+      .map(swap => "{swap.trim()}")
+    review = answers("--table 32547 --level trainee", swaps.join("\n") + "\nreview\n")[20].lines()
+    for at, swap in swaps {
+      grade = if [1, 4, 9, 12].has(at + 1) { "open" } else { "losing" }
+      expect review.has("  {at + 1}. {swap}: {grade}")
+    }
+
+    slips = review.filter(line => line.starts_with("    A slip! Better (open): "))
+    expect slips.map(line => line.count(", ") + 1) == [21, 9, 11, 11, 9, 10, 20, 16, 7, 7, 7]
+    expect review.size == 21 + slips.size
+  })
+}

@@ -1,13 +1,14 @@
 #!/usr/bin/env python3
-"""Times the review of twenty rounds, on two of the tables with the most swaps to choose from."""
+"""Times the review of twenty rounds, on some of the tables with the most swaps to choose from."""
 import os
+import pathlib
 import resource
 import subprocess
-import sys
 
-# A review may take 2 seconds, but a plain `stet test --scripts` builds a program that's four times
-# slower than the real one. After `stet build`, run `PROGRAM=tmp/main test/long_reviews.py 2`.
-limit = float(sys.argv[1]) if sys.argv[1:] else 4 * 2
+# A review may take 2 seconds, with room to spare, so the real program gets half of that. It's what
+# `stet test --thorough --scripts` runs. Without `--thorough`, it's a far slower development build.
+program = os.environ["PROGRAM"]
+limit = 8 if b"development" in pathlib.Path(program).read_bytes() else 1
 
 # The trainee lets losing swaps go unpunished, and those take the longest to review.
 duels = {
@@ -17,6 +18,9 @@ duels = {
     35090: """sack slink, stoop sink, said why, slack paw, pack slaw, hoop dry, droop stink,
         rear sue, sear stoop, blot poop, steer roux, rear back, bed rack, back rye, here pot,
         pier rot, head rear, roux steak, stead here, buy rake""",
+    32547: """line wed, tram led, dripped rye, ripped weight, rye drip, wide dram, wham lie,
+        lied dripped, drip doubt, dyed tread, roast dare, lipped pear, dram why, rate pear,
+        lied drought, dripped why, pate rip, dram lout, wham rare, lied dripped""",
 }
 
 
@@ -26,7 +30,7 @@ def seconds_used():
 
 
 for table, swaps in duels.items():
-    command = [os.environ["PROGRAM"], "--table", str(table), "--level", "trainee"]
+    command = [program, "--table", str(table), "--level", "trainee"]
     lines = [swap.strip() for swap in swaps.split(",")] + ["review"]
     start = seconds_used()
     output = subprocess.check_output(command, input="\n".join(lines), text=True)
