@@ -7,7 +7,10 @@ type Vocabulary {
   openings: List<Text> = [],
   endings: List<Text> = [],
   spellings: Map<Word, Text> = Map(),
+  // A review asks millions of times whether two sounds make a word, and a Map is too slow for that.
+  is_word: [[Bool; 256]; 256] = [[false; 256]; 256],
 }
+  claim every word: Word { @is_word[word.ending][word.opening] == @spellings.has(word) }
 
 const word_list: Str = embed "words.txt"
 const vocabulary = parse(word_list)
@@ -23,11 +26,16 @@ fn parse(list: Str) -> Vocabulary {
       (sound, some(spelled)) = entry.cut(':') else panic("an entry isn't OPENING:WORD")
       word = Word { opening: number_of(edit parsed.openings, sound), ending }
       if parsed.spellings.has(word) { panic("two words have the same sounds") }
-      parsed.spellings[word] = spelled
+      parsed.add(word, spelled)
     }
   }
 
   parsed
+}
+
+fn Vocabulary.add(edit self, word: Word, spelling: Str) {
+  @spellings[word] = spelling
+  @is_word[word.ending][word.opening] = true
 }
 
 // Returns the sound's position, and adds it to the list if it's new.
@@ -47,7 +55,7 @@ pub fn find(spelling: Str) -> Word? {
   none
 }
 
-pub fn Word.is_listed(self) -> Bool { vocabulary.spellings.has(self) }
+pub fn Word.is_listed(self) -> Bool { vocabulary.is_word[@ending][@opening] }
 
 // Returns what this word becomes with the other's opening, which may not be a listed word.
 pub fn Word.with_opening_of(self, other: Word) -> Word {
