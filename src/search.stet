@@ -1,7 +1,7 @@
 // The computer's thinking: an alpha-beta search through chains of swaps, in which each waiter in
 // turn makes the swap that suits them best. It finds and makes swaps only through the game's rules.
 import ./best_play { is_best_chain, worth }
-import ./game { Game, Outcome, Swap, Waiter, plate_count, server_of }
+import ./game { Game, Outcome, Place, Plate, Swap, Waiter, plate_count, server_of }
 
 // How many swaps to look ahead, counting both waiters'.
 pub type Depth = Int where 0 <= it <= 2 * game.max_rounds
@@ -126,51 +126,131 @@ pub fn can_force_win(duel: Game, waiter: Waiter, depth: Depth) -> Bool {
   not is_own_turn
 }
 
-// Most of a review's time goes here, so it tries only the swaps that could leave the mover ahead.
+// Most of a review's time goes here, so it plays out only the few swaps that could win.
 fn can_win_at_once(duel: Game) -> Bool {
   claim result == any swap: Swap {
     game.is_allowed(duel, swap) and best_play.can_force_win(duel.after(swap), duel.to_move(), 0)
   }
 
   waiter = duel.to_move()
-  is_ahead = duel.score(waiter) > duel.score(if waiter == :player { :rival } else { :player })
   prove every swap: Swap {
     if game.is_allowed(duel, swap) and best_play.can_force_win(duel.after(swap), waiter, 0) {
-      game.all_swaps.has(game.in_order(swap))
-        and game.is_allowed(duel, game.in_order(swap))
-        and duel.after(game.in_order(swap)) == duel.after(swap)
-        and (is_ahead or puts_a_word_right(duel, game.in_order(swap), waiter))
+      game.all_swaps.has(game.in_order(swap)) and wins(duel, game.in_order(swap))
     }
   } by {
     game.is_among_all_swaps(duel, swap)
-    lead_needs_a_right_word(duel, game.in_order(swap), waiter)
   }
 
-  for at, swap in game.all_swaps {
-    invariant every tried in game.all_swaps[..at] {
-      if game.is_allowed(duel, tried) and (is_ahead or puts_a_word_right(duel, tried, waiter)) {
-        not best_play.can_force_win(duel.after(tried), waiter, 0)
-      }
+  if game.all_swaps.any(swap => may_capture(duel, swap) and wins(duel, swap)) { return true }
+
+  // Without a new dish, the mover has to be ahead already, and to leave no reply.
+  prove every swap in game.all_swaps {
+    if wins(duel, swap) { best_play.lead(duel, waiter) > 0 }
+  } by {
+    mover_captures_nothing(duel, swap)
+  }
+
+  if duel.score(waiter) <= duel.score(if waiter == :player { :rival } else { :player }) {
+    return false
+  }
+
+  spares = spare_swaps(duel)
+  prove every swap in game.all_swaps {
+    every spare in spares {
+      if wins(duel, swap) { share_a_word(spare, swap) }
     }
-
-    if not is_ahead and not puts_a_word_right(duel, swap, waiter) { continue }
-    if duel.refusal(swap) is none and duel.after(swap).outcome() == :won(waiter) { return true }
+  } by {
+    spare_is_a_reply(duel, swap, spare)
   }
 
-  false
+  game.all_swaps.any(swap => spares.all(spare => share_a_word(spare, swap)) and wins(duel, swap))
 }
 
-// Whether either word would get the opening that one of this waiter's diners wants it to have.
-fn puts_a_word_right(duel: Game, swap: Swap, waiter: Waiter) -> Bool {
+// Whether the swap is allowed, and ends the duel with the mover ahead.
+fn wins(duel: Game, swap: Swap) -> Bool {
+  claim result
+    == (game.is_allowed(duel, swap)
+      and best_play.can_force_win(duel.after(swap), duel.to_move(), 0))
+
+  duel.refusal(swap) is none and duel.after(swap).outcome() == :won(duel.to_move())
+}
+
+fn may_capture(duel: Game, swap: Swap) -> Bool {
+  may_finish_dish(duel, swap.first, swap.second) or may_finish_dish(duel, swap.second, swap.first)
+}
+
+// Whether the taker gets the opening that the mover's diner wants, while the other word on its
+// plate is right already or is changing too.
+fn may_finish_dish(duel: Game, taker: Place, giver: Place) -> Bool {
+  beside = if taker % 2 == 0 { taker + 1 } else { taker - 1 }
+  duel.menu[giver].opening == duel.orders[taker].opening
+    and server_of(taker / 2) == duel.to_move()
+    and (beside == giver or duel.is_right(beside))
+}
+
+// Any other swap captures no dish for the mover, and the other's dishes stay captured.
+proof fn mover_captures_nothing(duel: Game, swap: Swap) {
+  require game.is_allowed(duel, swap) and not may_capture(duel, swap)
+
+  spec next = duel.after(swap)
+  spec waiter = duel.to_move()
+  claim every plate: Plate {
+    if server_of(plate) == waiter { next.is_served(plate) == duel.is_served(plate) }
+  }
+
+  claim game.captures(next, waiter) == game.captures(duel, waiter)
+  claim best_play.lead(next, waiter) <= best_play.lead(duel, waiter)
+}
+
+// Returns spare swaps that share no word. Three are enough, since no swap can spoil more than two.
+fn spare_swaps(duel: Game) -> List<Swap> {
+  claim every spare in result { is_spare(duel, spare) }
+
+  var spares = List<Swap>()
+  for swap in game.all_swaps {
+    if spares.any(spare => share_a_word(spare, swap)) or not is_spare(duel, swap) { continue }
+    spares.push(swap)
+    if spares.size == 3 { break }
+  }
+
+  spares
+}
+
+// A spare swap is allowed now, and would still be after a quiet swap of two other words. The
+// kitchen would be open, and no earlier table had both of the words that it makes.
+fn is_spare(duel: Game, swap: Swap) -> Bool {
+  if duel.earlier.size + 1 >= 2 * game.max_rounds or duel.refusal(swap) is not none { return false }
   Swap { first, second } = swap
-  (server_of(first / 2) == waiter and duel.menu[second].opening == duel.orders[first].opening)
-    or (server_of(second / 2) == waiter and duel.menu[first].opening == duel.orders[second].opening)
+  next = game.swapped(duel.menu, swap)
+  duel.earlier.all(past => past[first] != next[first] or past[second] != next[second])
 }
 
-// Such a swap captures no dish for this waiter, and the other's dishes stay captured.
-proof fn lead_needs_a_right_word(duel: Game, swap: Swap, waiter: Waiter) {
-  require game.is_allowed(duel, swap) and not puts_a_word_right(duel, swap, waiter)
-  claim best_play.lead(duel.after(swap), waiter) <= best_play.lead(duel, waiter)
+// So a swap that leaves the mover ahead with no new dish can win only by spoiling every spare.
+proof fn spare_is_a_reply(duel: Game, swap: Swap, spare: Swap) {
+  require game.is_allowed(duel, swap) and not may_capture(duel, swap)
+  require best_play.lead(duel.after(swap), duel.to_move()) > 0
+  require is_spare(duel, spare) and not share_a_word(spare, swap)
+  claim game.is_allowed(duel.after(swap), spare)
+
+  spec next = duel.after(swap)
+  spec waiter = duel.to_move()
+  mover_captures_nothing(duel, swap)
+  prove game.captures(next, waiter) <= 1
+  prove game.captures(next, best_play.other(waiter)) == 0
+  prove every plate: Plate {
+    if server_of(plate) != waiter { not next.is_served(plate) }
+  }
+
+  prove not next.is_served(spare.first / 2) and not next.is_served(spare.second / 2)
+  spec made = game.swapped(duel.menu, spare)
+  spec later = game.swapped(next.menu, spare)
+  prove later[spare.first] == made[spare.first] and later[spare.second] == made[spare.second]
+  prove not next.earlier.has(later)
+  prove later != next.menu
+}
+
+fn share_a_word(a: Swap, b: Swap) -> Bool {
+  a.first == b.first or a.first == b.second or a.second == b.first or a.second == b.second
 }
 
 // Returns the allowed swaps. Trying them in this order lets the search skip more of the rest.
@@ -221,7 +301,7 @@ fn standing(duel: Game, waiter: Waiter) -> Int {
   lead
 }
 
-fn plate_value(duel: Game, plate: game.Plate) -> Int {
+fn plate_value(duel: Game, plate: Plate) -> Int {
   claim result == best_play.dish_worth(duel, plate)
 
   if duel.is_served(plate) { return dish_value }

@@ -1,3 +1,4 @@
+import random
 import ./deal { deal }
 import ./tables { play, swap_of, table_of }
 
@@ -17,6 +18,25 @@ test "it looks ahead to stop the other waiter's win" {
 test "there's no chain once the duel is over" {
   expect best_chain(table_of("hot cake, cold pie, red keen, ride dice, sweet ram, pink buck"), 3)
     == []
+}
+
+test "a waiter who's ahead can win by leaving no swap, and one who isn't can't" {
+  (third, is_won) = each(("red bean", true), ("red queen", false))
+  duel = table_of("squat rake, rolled rye, {third}, ride rice, sweet tram, rink ruck")
+  expect can_force_win(duel, :player, 1) == is_won
+}
+
+test "a win is seen just when a plain search sees it, all through a duel" (seed: u16) {
+  var duel = deal(seed), rng = random.new(seed)
+  while rng.choice(duel.legal_swaps()) is some(swap) {
+    for waiter in Waiter.all {
+      for depth in 1..=2 {
+        expect can_force_win(duel, waiter, depth) == tables.can_force_win(duel, waiter, depth)
+      }
+    }
+
+    duel.play(swap)
+  }
 }
 
 // Tries every chain, skips none, and takes no value from the search. The higher the answer, the
