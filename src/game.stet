@@ -1,4 +1,4 @@
-// The rules of the duel. Both waiters move through Game.play, and nothing else changes a table.
+// The rules of the duel. Both waiters move through Game.after, and nothing else changes a table.
 import ./vocabulary { Word }
 
 pub const plate_count = 6
@@ -266,15 +266,8 @@ pub fn Game.play(edit self, swap: Swap) {
 
   claim @orders == old @orders
 
-  // Nobody can take back a captured dish.
-  claim every plate: Plate {
-    if is_captured(old self, plate) { is_captured(self, plate) }
-  }
-
   if @refusal(swap) is some(reason) { fail reason }
-  next = swapped(@menu, swap)
-  @earlier.push(@menu)
-  @menu = next
+  self = @after(swap)
 }
 
 // Returns the duel as it would be after a swap that's known to be allowed.
@@ -287,9 +280,17 @@ pub fn Game.after(self, swap: Swap) -> Game {
   claim not result.is_draw_agreed
   claim result.to_move() != @to_move()
 
-  var next = copy self
-  next.play(swap) catch _ { panic("the swap isn't allowed") }
-  next
+  // Nobody can take back a captured dish.
+  claim every plate: Plate {
+    if is_captured(self, plate) { is_captured(result, plate) }
+  }
+
+  // A plain copy would be made again as soon as it grew.
+  var earlier = List<Menu>()
+  earlier.reserve(@earlier.size + 1)
+  earlier.extend(@earlier)
+  earlier.push(@menu)
+  Game { orders: @orders, menu: swapped(@menu, swap), earlier }
 }
 
 // Ends the duel as it stands. Whoever has captured more wins a duel, so only a tie can be drawn.
