@@ -131,6 +131,9 @@ fn spoonerisms(menu: Menu) -> List<Menu> {
 // Every word is wrong, there's plenty to do, and the first swap can't capture anything.
 fn is_good_start(duel: Game) -> Bool {
   claim if result { has_no_capture_in_reach(duel) }
+  claim if result {
+    every place in 0..word_count { duel.menu[place] != duel.orders[place] }
+  }
 
   prove every swap: Swap {
     if game.is_allowed(duel, swap) {

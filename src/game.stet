@@ -58,8 +58,6 @@ pub proof fn no_opening_is_new(before: Menu, after: Menu, place: Place) {
 
   spec sound = after[place].opening
   count_range(after, word => word.opening == sound)
-  prove before.count(word => word.opening == sound) > 0
-  count_range(before, word => word.opening == sound)
 }
 
 spec fn is_captured(duel: Game, plate: Plate) -> Bool {

@@ -235,18 +235,17 @@ proof fn spare_is_a_reply(duel: Game, swap: Swap, spare: Swap) {
   spec next = duel.after(swap)
   spec waiter = duel.to_move()
   mover_captures_nothing(duel, swap)
-  prove game.captures(next, waiter) <= 1
+
+  // The mover leads with one dish, so the other has none, and the spare's plates are still in play.
   prove game.captures(next, best_play.other(waiter)) == 0
   prove every plate: Plate {
     if server_of(plate) != waiter { not next.is_served(plate) }
   }
 
   prove not next.is_served(spare.first / 2) and not next.is_served(spare.second / 2)
-  spec made = game.swapped(duel.menu, spare)
-  spec later = game.swapped(next.menu, spare)
-  prove later[spare.first] == made[spare.first] and later[spare.second] == made[spare.second]
-  prove not next.earlier.has(later)
-  prove later != next.menu
+
+  // The table that it makes has its two new words, so it's no repeat.
+  prove not next.earlier.has(game.swapped(next.menu, spare))
 }
 
 fn share_a_word(a: Swap, b: Swap) -> Bool {
@@ -269,6 +268,7 @@ fn most_promising_first(duel: Game) -> List<Swap> {
         and game.is_allowed(duel, game.in_order(swap))
     }
   } by {
+    // `legal_swaps` has each pair just one way round.
     game.is_among_all_swaps(duel, swap)
   }
 
