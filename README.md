@@ -28,11 +28,20 @@ Type two words to swap them. At table 4, `treat swilled` gives:
 `swaps` lists the allowed swaps, `hint` suggests a chain, and `rhymes cake` shows the words with that
 ending. There are also `table`, `help` and `quit`. The words and their sounds are in src/words.txt.
 
+## Tables
+A random table is one of those from 0 to 999,999, and its number is shown so that you can play it
+again. It never has both the opening and the ending of "teen", of "trash" or of "scum", which can make
+offensive dishes. That rules out about one table in eight, and the rest are equally likely. **A number
+that you type isn't screened, and other words may still make a rude dish.**
+
+A few tables, such as 143358, are lost before your first swap if Gaston plays his best.
+
 ## Offering a draw
-If a duel stalls, `draw` offers Gaston a draw. He declines in round 1, and while either of you has
-captured more dishes. He also declines if he sees a win: whichever swap you make, he can force one
-within the 1, 3 or 5 swaps that he looks ahead after yours. That costs you no turn, and you may offer
-again. Otherwise he accepts, **even if you could have won:**
+If a duel stalls, `draw` offers Gaston a draw. While either of you has captured more dishes, he
+declines and says that a draw needs equal scores. He also declines in round 1, and if he sees a win:
+whichever swap you make, he can force one within the 1, 3 or 5 swaps that he looks ahead after yours.
+That costs you no turn, and you may offer again. Otherwise he accepts, **even if you could have
+won:**
 
     You agree to stop. Served: you 1, Gaston 1.
     It's a draw. You hake shands, and split the tips.
@@ -94,6 +103,7 @@ swaps it looks ahead:
 Draws:
 - Gaston accepts an offer just when the duel is on, round 1 is past, the scores are equal and he sees
   no win. No other line ends a duel by agreement.
+- When he declines, he says that a draw needs equal scores just when the scores differ.
 - An agreement ends the duel as a draw, and leaves the table, the score and the rounds as they were.
   A retry forgets it.
 
@@ -111,24 +121,30 @@ A dealt table has just its orders' sounds, and no two of its words share an endi
 starts wrong, with at least 12 first swaps and no capture among them, is checked on every deal: the
 dealer tries again until it holds.
 
+With no number, the table is from 0 to 999,999, and no swap or retry can put "teen", "trash" or "scum"
+on it. Each table that's drawn is checked for their sounds, and another is drawn if it has them.
+
 ## Where the proofs stop, and what's only tested
 - **The word list.** The proofs take it as it's read. Tests compare that with the file's text, and
   each word's sounds with its spelling. The sounds were listed by hand, and nothing checks them
   against a dictionary, so a word that's spelled like another rhyme ("tear", "fear") could be misfiled.
+  It's only tested that no word's sounds read as one of some forty slurs and obscenities.
 - **What you type.** The proofs start from the command and the two spellings that a line is read as.
   Reading it is only tested, and so is that no two words are spelled alike.
 - **What's printed.** Each swap that's told, muttered or hinted is proved to be an allowed one. But
-  it's only tested that the text shows what was worked out: the menus, the score, the verdict, the
-  answer to an offer, the chain behind a hint or a mutter, and the review's grades and slips. So is
-  which refusal you get when several apply. No proof reads the game's fixed sentences, such as the
-  help and the jokes.
+  it's only tested that the text shows what was worked out: the menus, the score, the verdict, an
+  agreed draw, the chain behind a hint or a mutter, and the review's grades and slips. So is which
+  refusal you get when several apply, and that only an offer during a duel is told that a draw needs
+  equal scores. No proof reads the game's other fixed sentences, such as the help and the jokes.
 - **Retries.** It's only tested that `retry N` is accepted for each round in which you swapped, and
   goes to round N and no other. So is that a retry then plays word for word as a fresh duel would.
-- **Speed.** A review of twenty rounds should take 2 s at most, but the slowest that has been found
-  takes 2.4 s (see REVIEWS.md). test/long_reviews.py times two quicker ones with a loose limit, and
-  says how to hold a real build to the 2 s.
+- **Speed.** A review of twenty rounds should take 2 s at most. The slowest that a search has found
+  takes 0.4 s. test/long_reviews.py holds that one and others to 1 s, and times drawn duels too.
 - **Dealing.** That it finds a table at all is only tested. So is that a number keeps its table,
   for some 200 numbers. A test also fails on any change to the vocabulary, which can change a table.
+- **Random tables.** It's only tested that every table without those three words' sounds is kept
+  when it's drawn, which makes them equally likely, and that the number shown gives the same table.
+  So is that the duel starts from the table that was checked, and that the check has the right words.
 - **Looking ahead.** It's only tested that the levels look 1, 3 and 5 swaps ahead, that the first
   duel's hints look 3, and that looking further wins more duels.
 - **The command itself.** Its options, its loop over the input and its exit codes are only tested.
