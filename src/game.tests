@@ -1,12 +1,7 @@
-import ./tables { menu_of, play, quiet_swap, swap_of, table_of, word }
-
-// No dish matches its order, and several are one swap away.
-fn sample() -> Game {
-  table_of("cot hake, bold pie, red keen, ride dice, sweet ram, pink buck")
-}
+import ./tables { menu_of, play, quiet_swap, sample_table, swap_of, table_of, word }
 
 test "a swap exchanges two openings, and passes the turn" {
-  var duel = sample()
+  var duel = sample_table()
   expect duel.to_move() == :player
   play(edit duel, "cot", "ram")
   expect duel.menu == menu_of("rot hake, bold pie, red keen, ride dice, sweet cam, pink buck")
@@ -14,21 +9,21 @@ test "a swap exchanges two openings, and passes the turn" {
 }
 
 test "both results have to be listed, and a refused swap changes nothing" {
-  var duel = sample()
+  var duel = sample_table()
   Swap { first: hake, second: buck } = swap_of(duel, "hake", "buck")
   expect duel.refusal(swap_of(duel, "hake", "buck")) == :not_a_word(taker: buck, giver: hake)
   expect duel.refusal(swap_of(duel, "buck", "hake")) == :not_a_word(taker: buck, giver: hake)
   expect play(edit duel, "hake", "buck") fails :not_a_word(_, _)
-  expect duel == sample()
+  expect duel == sample_table()
 }
 
 test "a swap that would leave the table as it is, is refused" {
-  var duel = sample()
+  var duel = sample_table()
   expect play(edit duel, "cot", each("keen", "cot")) fails :same_opening
 }
 
 test "a swap can't be undone, at once or by a longer way round" {
-  var duel = sample()
+  var duel = sample_table()
   play(edit duel, "cot", "ram")
   expect play(edit duel, "rot", "cam") fails :repeats_table
   play(edit duel, "pie", "ride")
@@ -37,7 +32,7 @@ test "a swap can't be undone, at once or by a longer way round" {
 }
 
 test "a dish that matches its order is captured, and leaves play" {
-  var duel = sample()
+  var duel = sample_table()
   play(edit duel, "cot", "hake")
   expect (duel.score(:player), duel.score(:rival)) == (1, 0)
   expect play(edit duel, "hot", "ram") fails :already_served(0)
@@ -46,13 +41,13 @@ test "a dish that matches its order is captured, and leaves play" {
 }
 
 test "a dish goes to its diner's waiter, whoever made the swap" {
-  var duel = sample()
+  var duel = sample_table()
   play(edit duel, "hake", "ram")
   expect (duel.score(:player), duel.score(:rival)) == (0, 1)
 }
 
 test "the second dish wins, and one swap may capture two" {
-  var duel = sample()
+  var duel = sample_table()
   play(edit duel, "bold", "keen")
   expect duel.outcome() == :won(:player)
   expect play(edit duel, "cot", "hake") fails :duel_over
@@ -73,7 +68,7 @@ test "when no swap is left, the score decides" {
 }
 
 test "the kitchen closes after twenty rounds" {
-  var duel = sample()
+  var duel = sample_table()
   for _ in 0..40 {
     expect duel.outcome() is none
     duel.play(quiet_swap(duel))
@@ -83,16 +78,16 @@ test "the kitchen closes after twenty rounds" {
 }
 
 test "an agreed draw ends the duel, and leaves the table as it is" {
-  var duel = sample()
+  var duel = sample_table()
   duel.agree_to_draw()
   expect duel.outcome() == :drawn
   expect play(edit duel, "cot", "hake") fails :duel_over
-  expect duel.menu == sample().menu and duel.earlier.is_empty()
+  expect duel.menu == sample_table().menu and duel.earlier.is_empty()
 }
 
 test "a table with an unlisted word can't be set" {
-  var menu = sample().menu
+  var menu = sample_table().menu
   menu[11] = word("buck").with_opening_of(word("hake"))
-  expect Game.start(sample().orders, menu) is none
-  expect Game.start(menu, sample().menu) is none
+  expect Game.start(sample_table().orders, menu) is none
+  expect Game.start(menu, sample_table().menu) is none
 }

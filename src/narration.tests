@@ -1,11 +1,7 @@
-import ./tables { play, swap_of, table_of }
-
-fn sample() -> Game {
-  table_of("cot hake, bold pie, red keen, ride dice, sweet ram, pink buck")
-}
+import ./tables { play, sample_table, swap_of, table_of }
 
 test "the trays show each dish in play, its sounds and its order" {
-  var duel = sample()
+  var duel = sample_table()
   play(edit duel, "cot", "hake")
   play(edit duel, "pie", "ride")
   expect trays(duel).lines() == [
@@ -21,7 +17,7 @@ test "the trays show each dish in play, its sounds and its order" {
 }
 
 test "a swap is told with its menu and its capture" {
-  expect move(sample(), swap_of(sample(), "cot", "hake")).lines() == [
+  expect move(sample_table(), swap_of(sample_table(), "cot", "hake")).lines() == [
     "You swap cot hake -> hot cake.",
     "  Menu: hot cake, bold pie, red keen, ride dice, sweet ram, pink buck",
     "  You capture and serve the hot cake!",
@@ -29,12 +25,12 @@ test "a swap is told with its menu and its capture" {
 }
 
 test "a dish for the other waiter is told as a gift" {
-  expect move(sample(), swap_of(sample(), "hake", "ram")).lines().last()
+  expect move(sample_table(), swap_of(sample_table(), "hake", "ram")).lines().last()
     == "  A gift! Gaston smirks, and serves the sweet ham!"
 }
 
 test "the rival's swap can capture a dish, or be a gift" {
-  var duel = sample()
+  var duel = sample_table()
   play(edit duel, "pie", "ride")
   expect move(duel, swap_of(duel, "hake", "ram")).lines()[2..]
     == ["  Gaston captures and serves the sweet ham!"]
@@ -43,7 +39,7 @@ test "the rival's swap can capture a dish, or be a gift" {
 }
 
 test "a diner remarks on the rival's new dish" {
-  var duel = sample()
+  var duel = sample_table()
   play(edit duel, "cot", "hake")
   expect move(duel, swap_of(duel, "pie", "ride")).lines() == [
     "Gaston swaps pie ride -> rye pied.",
@@ -53,8 +49,8 @@ test "a diner remarks on the rival's new dish" {
 }
 
 test "a chain has a menu for each swap" {
-  swaps = [swap_of(sample(), "cot", "hake"), swap_of(sample(), "pie", "ride")]
-  expect chain(sample(), swaps).lines() == [
+  swaps = [swap_of(sample_table(), "cot", "hake"), swap_of(sample_table(), "pie", "ride")]
+  expect chain(sample_table(), swaps).lines() == [
     "  you: cot hake -> hot cake (hot cake for you)",
     "    hot cake, bold pie, red keen, ride dice, sweet ram, pink buck",
     "  Gaston: pie ride -> rye pied",
@@ -63,7 +59,7 @@ test "a chain has a menu for each swap" {
 }
 
 test "a refusal names the word that can't take the other's opening" {
-  expect refusal(sample(), :not_a_word(taker: 11, giver: 1))
+  expect refusal(sample_table(), :not_a_word(taker: 11, giver: 1))
     == "\"buck\" can't take the opening of \"hake\": the result isn't in the vocabulary.\n"
 }
 

@@ -1,5 +1,5 @@
 import ./deal { deal }
-import ./tables { play, quiet_swap, swap_of, table_of }
+import ./tables { play, quiet_duel, sample_table, swap_of, table_of }
 
 fn round_of(duel: Game, first: Str, second: Str) -> Round {
   Round.new(duel, swap_of(duel, first, second))
@@ -13,7 +13,7 @@ fn table_after(seed: Int, swaps: Str) -> Game {
 }
 
 test "a swap that wins at once is winning, and is no slip" {
-  duel = table_of("cot hake, bold pie, red keen, ride dice, sweet ram, pink buck")
+  duel = sample_table()
   round = round_of(duel, "keen", "bold")
   expect round.grade() == :winning and round.slip() is none
   expect round.swap == swap_of(duel, "bold", "keen")
@@ -71,9 +71,7 @@ test "grades and slips are those of a plain search, with a dish captured by each
 }
 
 test "so they are in the last two rounds, when closing time cuts the chef's look short" {
-  var duel = table_of("cot hake, bold pie, red keen, ride dice, sweet ram, pink buck")
-  for _ in 0..each(36, 38) { duel.play(quiet_swap(duel)) }
-  check_every_swap(duel)
+  check_every_swap(quiet_duel(each(36, 38)))
 }
 
 // Waiters who look two swaps ahead both miss wins and walk into losses.

@@ -1,9 +1,9 @@
 import random
 import ./deal { deal }
-import ./tables { play, swap_of, table_of }
+import ./tables { picked, play, sample_table, swap_of, table_of }
 
 test "it takes a win that's there" {
-  duel = table_of("cot hake, bold pie, red keen, ride dice, sweet ram, pink buck")
+  duel = sample_table()
   expect best_chain(duel, each(1..=4)) == [swap_of(duel, "bold", "keen")]
 }
 
@@ -80,7 +80,7 @@ test "each swap of a chain is as good as any that a full search finds" (seed: u1
   var duel = deal(seed)
   for pick in picks {
     swaps = duel.legal_swaps()
-    if not swaps.is_empty() { duel.play(swaps[Int(pick) % swaps.size]) }
+    if not swaps.is_empty() { duel.play(picked(swaps, pick)) }
   }
 
   for depth in 1..=3 { check_best_chain(duel, depth) }

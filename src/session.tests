@@ -1,14 +1,13 @@
 import ./deal { deal }
-import ./tables { can_force_win, dishes_of, play, quiet_swap, swap_of, table_of }
-
-fn sample() -> Session {
-  duel = table_of("cot hake, bold pie, red keen, ride dice, sweet ram, pink buck")
-  Session.new(duel, Rival { level: :waiter })
+import ./tables {
+  can_force_win, dishes_of, picked, play, quiet_duel, quiet_swap, sample_table, swap_of, table_of,
 }
+
+fn sample() -> Session { Session.new(sample_table(), Rival { level: :waiter }) }
 
 // Returns a sitting at the sample table, as if the waiters had made this duel's swaps in it.
 fn sitting_at(duel: Game, rival: Rival) -> Session {
-  var replayed = sample().duel, rounds = List<Round>()
+  var replayed = sample_table(), rounds = List<Round>()
   for next in (duel.earlier + [duel.menu])[1..] {
     swap = replayed.legal_swaps().first_where(swap => replayed.after(swap).menu == next)
       else panic("not a duel at the sample table")
@@ -22,6 +21,8 @@ fn sitting_at(duel: Game, rival: Rival) -> Session {
 fn line_for(duel: Game, swap: Swap) -> Text {
   "{duel.menu[swap.first].spelling()} {duel.menu[swap.second].spelling()}"
 }
+
+fn picked_line(duel: Game, pick: u8) -> Text { line_for(duel, picked(duel.legal_swaps(), pick)) }
 
 test "a swap may be typed in several ways, and the rival answers it" {
   var sitting = sample()
@@ -88,8 +89,7 @@ test "a winning swap ends the duel, with no reply" {
 }
 
 test "the kitchen closes after the rival's swap in round 20, and one dish then wins" {
-  var duel = sample().duel
-  for _ in 0..38 { duel.play(quiet_swap(duel)) }
+  duel = quiet_duel(38)
   var sitting = sitting_at(duel, Rival { level: :maitre })
   expect sitting.respond("table").starts_with("Round 20 of 20.") and not sitting.is_duel_over()
 
@@ -123,8 +123,7 @@ test "the swaps and menus that are printed are those that are played" (seed: u16
   var followed = deal(seed)
   for pick in picks {
     if sitting.is_duel_over() { return }
-    swaps = followed.legal_swaps()
-    lines = sitting.respond(line_for(followed, swaps[Int(pick) % swaps.size])).lines()
+    lines = sitting.respond(picked_line(followed, pick)).lines()
     for at, line in lines {
       if line.starts_with(
         if followed.to_move() == :player { "You swap " } else { "Gaston swaps " }
@@ -156,7 +155,7 @@ test "a refused swap is explained, and costs no turn" {
   )
   var sitting = sample()
   expect sitting.respond(line) == "{reason}\n{swap_prompt}"
-  expect sitting.duel == sample().duel
+  expect sitting.duel == sample_table()
 }
 
 // Returns what the player is told about a swap, if it's refused for a result that isn't a word.
@@ -185,8 +184,7 @@ test "any swap that makes no word is refused by naming its two words" (seed: Int
       }
     }
 
-    swaps = before.duel.legal_swaps()
-    _ = sitting.respond(line_for(before.duel, swaps[Int(pick) % swaps.size]))
+    _ = sitting.respond(picked_line(before.duel, pick))
   }
 }
 
@@ -200,7 +198,7 @@ test "the rival's swap can't be undone" {
 }
 
 test "an older table can't come back by a longer way round" {
-  var duel = sample().duel
+  var duel = sample_table()
   play(edit duel, "hake", "red")
   play(edit duel, "pie", "ride")
   play(edit duel, "cot", "ram")
@@ -383,8 +381,7 @@ test "apart from hints, a retry is a fresh sitting with the same swaps" (seed: u
       _ = sitting.respond("retry {kept.size + 1}")
       expect sitting == Session { ..sitting_after(seed, rival, kept.join(",")), is_retry: true }
     } else {
-      swaps = sitting.duel.legal_swaps()
-      line = line_for(sitting.duel, swaps[Int(pick) % swaps.size])
+      line = picked_line(sitting.duel, pick)
       var first_try = Session { ..sitting, is_retry: false }
       expect sitting.respond(line) == first_try.respond(line)
       kept.push(line)
@@ -410,7 +407,7 @@ test "a draw is declined in round 1, and that changes nothing" {
 
 test "a draw is declined while either waiter leads, though Gaston sees no win" {
   (first, second, score) = each(("cot", "hake", (1, 0)), ("hake", "ram", (0, 1)))
-  var duel = sample().duel
+  var duel = sample_table()
   play(edit duel, "pie", "ride")
   play(edit duel, first, second)
   expect (duel.score(:player), duel.score(:rival)) == score
@@ -462,14 +459,12 @@ test "an offer in any round is answered as a plain search would" (seed: u16, pic
   for pick in picks {
     if sitting.is_duel_over() { return }
     check_offer(sitting)
-    swaps = sitting.duel.legal_swaps()
-    _ = sitting.respond(line_for(sitting.duel, swaps[Int(pick) % swaps.size]))
+    _ = sitting.respond(picked_line(sitting.duel, pick))
   }
 }
 
 test "so it is at every level in the last rounds, when closing time cuts Gaston's look short" {
-  var duel = sample().duel
-  for _ in 0..each(34, 36, 38) { duel.play(quiet_swap(duel)) }
+  duel = quiet_duel(each(34, 36, 38))
   check_offer(sitting_at(duel, Rival { level: each(Level.all) }))
 }
 
@@ -480,10 +475,9 @@ test "no line but an offer in a duel is told that a draw needs equal scores" (
   others: List<Str> = ["swaps", "hint", "table", "help", "retry 1", "draw draw", "draw it now"]
   var sitting = Session.new(deal(seed), Rival { level: :trainee })
   for pick in picks {
-    swaps = sitting.duel.legal_swaps().map(swap => line_for(sitting.duel, swap))
-    line = if swaps.is_empty() { "draw" } else { swaps[Int(pick) % swaps.size] }
+    line = if sitting.is_duel_over() { "draw" } else { picked_line(sitting.duel, pick) }
     expect not sitting.respond(line).contains("equal scores")
-    expect not sitting.respond(others[Int(pick) % others.size]).contains("equal scores")
+    expect not sitting.respond(picked(others, pick)).contains("equal scores")
   }
 }
 

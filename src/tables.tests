@@ -25,6 +25,11 @@ pub fn table_of(dishes: Str) -> Game {
   Game.start(menu_of(sample_orders), menu_of(dishes)) else panic("not a fair table")
 }
 
+// No dish matches its order, and several are one swap away.
+pub fn sample_table() -> Game {
+  table_of("cot hake, bold pie, red keen, ride dice, sweet ram, pink buck")
+}
+
 pub fn swap_of(duel: Game, first: Str, second: Str) -> Swap {
   Swap {
     first: duel.menu.find(word(first)) else panic("not on the table"),
@@ -43,6 +48,16 @@ pub fn quiet_swap(duel: Game) -> Swap {
 
   quiet else panic("no quiet swap")
 }
+
+// Returns the sample table after this many quiet swaps.
+pub fn quiet_duel(swap_count: Int) -> Game {
+  var duel = sample_table()
+  for _ in 0..swap_count { duel.play(quiet_swap(duel)) }
+  duel
+}
+
+// Lets a generated byte choose one of the items.
+pub fn picked<T: Copy>(items: [T], pick: u8) -> T { items[Int(pick) % items.size] }
 
 // Whether this waiter can be sure to have won after at most `swaps` more. It tries every chain.
 pub fn can_force_win(duel: Game, waiter: Waiter, swaps: Int) -> Bool {

@@ -1,4 +1,4 @@
-fn word(spelling: Str) -> Word { find(spelling) else panic("not in the vocabulary") }
+import ./tables { word }
 
 test "words are split by sound, and not by spelling" {
   expect word("steak").sounds() == "st-ake"
