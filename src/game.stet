@@ -255,19 +255,6 @@ pub fn Game.refusal(self, swap: Swap) -> Refusal? {
   none
 }
 
-pub fn Game.play(edit self, swap: Swap) {
-  claim succeeds == is_allowed(old self, swap)
-  claim if fails { self == old self }
-  claim if succeeds {
-    @menu == swapped(old @menu, swap) and @earlier == old @earlier + [old @menu]
-  }
-
-  claim @orders == old @orders
-
-  if @refusal(swap) is some(reason) { fail reason }
-  self = @after(swap)
-}
-
 // Returns the duel as it would be after a swap that's known to be allowed.
 pub fn Game.after(self, swap: Swap) -> Game {
   proved require is_allowed(self, swap)

@@ -1,4 +1,4 @@
-import ./tables { menu_of, play, quiet_swap, sample_table, swap_of, table_of, word }
+import ./tables { menu_of, play, play_swap, quiet_swap, sample_table, swap_of, table_of, word }
 
 test "a swap exchanges two openings, and passes the turn" {
   var duel = sample_table()
@@ -71,7 +71,7 @@ test "the kitchen closes after twenty rounds" {
   var duel = sample_table()
   for _ in 0..40 {
     expect duel.outcome() is none
-    duel.play(quiet_swap(duel))
+    play_swap(edit duel, quiet_swap(duel))
   }
 
   expect duel.outcome() == :drawn

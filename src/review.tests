@@ -1,5 +1,5 @@
 import ./deal { deal }
-import ./tables { play, quiet_duel, sample_table, swap_of, table_of }
+import ./tables { play, play_swap, quiet_duel, sample_table, swap_of, table_of }
 
 fn round_of(duel: Game, first: Str, second: Str) -> Round {
   Round.new(duel, swap_of(duel, first, second))
@@ -80,6 +80,6 @@ test "so they are in each round of a dealt duel" {
   var duel = deal(each(0..4))
   while search.best_chain(duel, 2).first() is some(swap) {
     if duel.to_move() == :player { check_every_swap(duel) }
-    duel.play(swap)
+    play_swap(edit duel, swap)
   }
 }

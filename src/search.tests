@@ -1,6 +1,6 @@
 import random
 import ./deal { deal }
-import ./tables { picked, play, sample_table, swap_of, table_of }
+import ./tables { picked, play, play_swap, sample_table, swap_of, table_of }
 
 test "it takes a win that's there" {
   duel = sample_table()
@@ -35,7 +35,7 @@ test "a win is seen just when a plain search sees it, all through a duel" (seed:
       }
     }
 
-    duel.play(swap)
+    play_swap(edit duel, swap)
   }
 }
 
@@ -69,7 +69,7 @@ fn check_best_chain(start: Game, depth: Depth) {
   value = plain_value(duel, depth)
   chain = best_chain(duel, depth)
   for done, swap in chain {
-    duel.play(swap)
+    play_swap(edit duel, swap)
     expect plain_value(duel, depth - done - 1) == value
   }
 
@@ -80,7 +80,7 @@ test "each swap of a chain is as good as any that a full search finds" (seed: u1
   var duel = deal(seed)
   for pick in picks {
     swaps = duel.legal_swaps()
-    if not swaps.is_empty() { duel.play(picked(swaps, pick)) }
+    if not swaps.is_empty() { play_swap(edit duel, picked(swaps, pick)) }
   }
 
   for depth in 1..=3 { check_best_chain(duel, depth) }
@@ -95,7 +95,7 @@ test "looking further ahead wins more duels" {
   for seed in 0..20 {
     var duel = deal(seed)
     while best_chain(duel, if duel.to_move() == :rival { 3 } else { 1 }).first() is some(swap) {
-      duel.play(swap)
+      play_swap(edit duel, swap)
     }
 
     if duel.outcome() == :won(:rival) { wins += 1 }

@@ -1,6 +1,7 @@
 import ./deal { deal }
 import ./tables {
-  can_force_win, dishes_of, picked, play, quiet_duel, quiet_swap, sample_table, swap_of, table_of,
+  can_force_win, dishes_of, picked, play, play_swap, quiet_duel, quiet_swap, sample_table, swap_of,
+  table_of,
 }
 
 fn sample() -> Session { Session.new(sample_table(), Rival { level: :waiter }) }
@@ -12,7 +13,7 @@ fn sitting_at(duel: Game, rival: Rival) -> Session {
     swap = replayed.legal_swaps().first_where(swap => replayed.after(swap).menu == next)
       else panic("not a duel at the sample table")
     if replayed.to_move() == :player { rounds.push(Round.new(replayed, swap)) }
-    replayed.play(swap)
+    play_swap(edit replayed, swap)
   }
 
   Session { duel, rival, rounds }
@@ -111,7 +112,7 @@ fn follow(edit duel: Game, line: Str, menu_line: Str) {
   [first, second] = before.words().list().last_items(2) else panic("not two words")
   swap = swap_of(duel, first, second)
   in_play = [0, 1, 2, 3, 4, 5].filter(plate => not duel.is_served(plate))
-  duel.play(swap)
+  play_swap(edit duel, swap)
   expect after.trim_suffix(".").cut_text(" (").0 == line_for(duel, swap)
   dishes = dishes_of(duel.menu)
   expect menu_line.trim().trim_prefix("Menu: ")

@@ -37,7 +37,15 @@ pub fn swap_of(duel: Game, first: Str, second: Str) -> Swap {
   }
 }
 
-pub fn play(edit duel: Game, first: Str, second: Str) { duel.play(swap_of(duel, first, second)) }
+// Makes the swap, or fails with the reason that it's refused.
+pub fn play_swap(edit duel: Game, swap: Swap) {
+  if duel.refusal(swap) is some(reason) { fail reason }
+  duel = duel.after(swap)
+}
+
+pub fn play(edit duel: Game, first: Str, second: Str) {
+  play_swap(edit duel, swap_of(duel, first, second))
+}
 
 // Returns an allowed swap that leaves both waiters with no dish.
 pub fn quiet_swap(duel: Game) -> Swap {
@@ -52,7 +60,7 @@ pub fn quiet_swap(duel: Game) -> Swap {
 // Returns the sample table after this many quiet swaps.
 pub fn quiet_duel(swap_count: Int) -> Game {
   var duel = sample_table()
-  for _ in 0..swap_count { duel.play(quiet_swap(duel)) }
+  for _ in 0..swap_count { play_swap(edit duel, quiet_swap(duel)) }
   duel
 }
 
