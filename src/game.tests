@@ -3,59 +3,58 @@ import ./tables { menu_of, play, play_swap, quiet_swap, sample_table, swap_of, t
 test "a swap exchanges two openings, and passes the turn" {
   var duel = sample_table()
   expect duel.to_move() == :player
-  play(edit duel, "cot", "ram")
+  play(edit duel, "cot ram")
   expect duel.menu == menu_of("rot hake, bold pie, red keen, ride dice, sweet cam, pink buck")
   expect duel.to_move() == :rival
 }
 
 test "both results have to be listed, and a refused swap changes nothing" {
   var duel = sample_table()
-  Swap { first: hake, second: buck } = swap_of(duel, "hake", "buck")
-  expect duel.refusal(swap_of(duel, "hake", "buck")) == :not_a_word(taker: buck, giver: hake)
-  expect duel.refusal(swap_of(duel, "buck", "hake")) == :not_a_word(taker: buck, giver: hake)
-  expect play(edit duel, "hake", "buck") fails :not_a_word(_, _)
+  Swap { first: hake, second: buck } = swap_of(duel, "hake buck")
+  expect duel.refusal(swap_of(duel, "hake buck")) == :not_a_word(taker: buck, giver: hake)
+  expect duel.refusal(swap_of(duel, "buck hake")) == :not_a_word(taker: buck, giver: hake)
+  expect play(edit duel, "hake buck") fails :not_a_word(_, _)
   expect duel == sample_table()
 }
 
 test "a swap that would leave the table as it is, is refused" {
   var duel = sample_table()
-  expect play(edit duel, "cot", each("keen", "cot")) fails :same_opening
+  expect play(edit duel, each("cot keen", "cot cot")) fails :same_opening
 }
 
 test "a swap can't be undone, at once or by a longer way round" {
   var duel = sample_table()
-  play(edit duel, "cot", "ram")
-  expect play(edit duel, "rot", "cam") fails :repeats_table
-  play(edit duel, "pie", "ride")
-  play(edit duel, "rot", "cam")
-  expect play(edit duel, "rye", "pied") fails :repeats_table
+  play(edit duel, "cot ram")
+  expect play(edit duel, "rot cam") fails :repeats_table
+  play(edit duel, "pie ride, rot cam")
+  expect play(edit duel, "rye pied") fails :repeats_table
 }
 
 test "a dish that matches its order is captured, and leaves play" {
   var duel = sample_table()
-  play(edit duel, "cot", "hake")
+  play(edit duel, "cot hake")
   expect (duel.score(:player), duel.score(:rival)) == (1, 0)
-  expect play(edit duel, "hot", "ram") fails :already_served(0)
-  expect play(edit duel, "ram", "cake") fails :already_served(1)
+  expect play(edit duel, "hot ram") fails :already_served(0)
+  expect play(edit duel, "ram cake") fails :already_served(1)
   expect duel.outcome() is none
 }
 
 test "a dish goes to its diner's waiter, whoever made the swap" {
   var duel = sample_table()
-  play(edit duel, "hake", "ram")
+  play(edit duel, "hake ram")
   expect (duel.score(:player), duel.score(:rival)) == (0, 1)
 }
 
 test "the second dish wins, and one swap may capture two" {
   var duel = sample_table()
-  play(edit duel, "bold", "keen")
+  play(edit duel, "bold keen")
   expect duel.outcome() == :won(:player)
-  expect play(edit duel, "cot", "hake") fails :duel_over
+  expect play(edit duel, "cot hake") fails :duel_over
 }
 
 test "a swap that gives each waiter a second dish is a draw" {
   var duel = table_of("hot cake, cold dye, red keen, fried rice, sweet ram, pink puck")
-  play(edit duel, "dye", "puck")
+  play(edit duel, "dye puck")
   expect duel.outcome() == :drawn
 }
 
@@ -81,7 +80,7 @@ test "an agreed draw ends the duel, and leaves the table as it is" {
   var duel = sample_table()
   duel.agree_to_draw()
   expect duel.outcome() == :drawn
-  expect play(edit duel, "cot", "hake") fails :duel_over
+  expect play(edit duel, "cot hake") fails :duel_over
   expect duel.menu == sample_table().menu and duel.earlier.is_empty()
 }
 

@@ -2,8 +2,7 @@ import ./tables { play, sample_table, swap_of, table_of }
 
 test "the trays show each dish in play, its sounds and its order" {
   var duel = sample_table()
-  play(edit duel, "cot", "hake")
-  play(edit duel, "pie", "ride")
+  play(edit duel, "cot hake, pie ride")
   expect trays(duel).lines() == [
     "Round 2 of 20. Served: you 1, Gaston 0.",
     "GASTON'S DISHES                     YOUR DINERS WANT",
@@ -17,7 +16,7 @@ test "the trays show each dish in play, its sounds and its order" {
 }
 
 test "a swap is told with its menu and its capture" {
-  expect move(sample_table(), swap_of(sample_table(), "cot", "hake")).lines() == [
+  expect move(sample_table(), swap_of(sample_table(), "cot hake")).lines() == [
     "You swap cot hake -> hot cake.",
     "  Menu: hot cake, bold pie, red keen, ride dice, sweet ram, pink buck",
     "  You capture and serve the hot cake!",
@@ -25,23 +24,23 @@ test "a swap is told with its menu and its capture" {
 }
 
 test "a dish for the other waiter is told as a gift" {
-  expect move(sample_table(), swap_of(sample_table(), "hake", "ram")).lines().last()
+  expect move(sample_table(), swap_of(sample_table(), "hake ram")).lines().last()
     == "  A gift! Gaston smirks, and serves the sweet ham!"
 }
 
 test "the rival's swap can capture a dish, or be a gift" {
   var duel = sample_table()
-  play(edit duel, "pie", "ride")
-  expect move(duel, swap_of(duel, "hake", "ram")).lines()[2..]
+  play(edit duel, "pie ride")
+  expect move(duel, swap_of(duel, "hake ram")).lines()[2..]
     == ["  Gaston captures and serves the sweet ham!"]
-  expect move(duel, swap_of(duel, "cot", "hake")).lines()[2..]
+  expect move(duel, swap_of(duel, "cot hake")).lines()[2..]
     == ["  A gift! Gaston winces as you serve the hot cake!"]
 }
 
 test "a diner remarks on the rival's new dish" {
   var duel = sample_table()
-  play(edit duel, "cot", "hake")
-  expect move(duel, swap_of(duel, "pie", "ride")).lines() == [
+  play(edit duel, "cot hake")
+  expect move(duel, swap_of(duel, "pie ride")).lines() == [
     "Gaston swaps pie ride -> rye pied.",
     "  Menu: bold rye, red keen, pied dice, sweet ram, pink buck",
     "  A diner peers at the pied dice and asks for the manager.",
@@ -49,7 +48,7 @@ test "a diner remarks on the rival's new dish" {
 }
 
 test "a chain has a menu for each swap" {
-  swaps = [swap_of(sample_table(), "cot", "hake"), swap_of(sample_table(), "pie", "ride")]
+  swaps = [swap_of(sample_table(), "cot hake"), swap_of(sample_table(), "pie ride")]
   expect chain(sample_table(), swaps).lines() == [
     "  you: cot hake -> hot cake (hot cake for you)",
     "    hot cake, bold pie, red keen, ride dice, sweet ram, pink buck",

@@ -1,44 +1,39 @@
 import ./deal { deal }
 import ./tables { play, play_swap, quiet_duel, sample_table, swap_of, table_of }
 
-fn round_of(duel: Game, first: Str, second: Str) -> Round {
-  Round.new(duel, swap_of(duel, first, second))
-}
+fn round_of(duel: Game, words: Str) -> Round { Round.new(duel, swap_of(duel, words)) }
 
 // Returns a dealt table after these swaps, which the waiters make in turn.
 fn table_after(seed: Int, swaps: Str) -> Game {
   var duel = deal(seed)
-  for pair in swaps.replace(",", "").words().list().chunks(2) { play(edit duel, pair[0], pair[1]) }
+  play(edit duel, swaps)
   duel
 }
 
 test "a swap that wins at once is winning, and is no slip" {
   duel = sample_table()
-  round = round_of(duel, "keen", "bold")
+  round = round_of(duel, "keen bold")
   expect round.grade() == :winning and round.slip() is none
-  expect round.swap == swap_of(duel, "bold", "keen")
+  expect round.swap == swap_of(duel, "bold keen")
 }
 
 test "a losing swap is a slip if others were open" {
   duel = table_after(29, "lazed bride, lied freak")
-  round = round_of(duel, "saw", "rack")
+  round = round_of(duel, "saw rack")
   expect round.grade() == :losing
-  expect round.slip() == Slip {
-    grade: :open,
-    swaps: [swap_of(duel, "loop", "cashed"), swap_of(duel, "rack", "smash")],
-  }
+  expect round.slip()
+    == Slip { grade: :open, swaps: [swap_of(duel, "loop cashed"), swap_of(duel, "rack smash")] }
 }
 
 test "a losing swap is no slip if they all lose" {
-  round =
-    round_of(table_after(29, "lazed bride, lied freak, saw rack, cashed smash"), "sack", "snail")
+  round = round_of(table_after(29, "lazed bride, lied freak, saw rack, cashed smash"), "sack snail")
   expect round.grade() == :losing and round.slip() is none
 }
 
 test "a swap that draws is open" {
   duel = table_of("hot cake, cold dye, red keen, fried rice, sweet ram, pink puck")
-  expect duel.after(swap_of(duel, "dye", "puck")).outcome() == :drawn
-  expect round_of(duel, "dye", "puck").grade() == :open
+  expect duel.after(swap_of(duel, "dye puck")).outcome() == :drawn
+  expect round_of(duel, "dye puck").grade() == :open
 }
 
 // Grades a swap by the ticket's words, with a search that tries every chain.

@@ -4,13 +4,13 @@ import ./tables { picked, play, play_swap, sample_table, swap_of, table_of }
 
 test "it takes a win that's there" {
   duel = sample_table()
-  expect best_chain(duel, each(1..=4)) == [swap_of(duel, "bold", "keen")]
+  expect best_chain(duel, each(1..=4)) == [swap_of(duel, "bold keen")]
 }
 
 test "it looks ahead to stop the other waiter's win" {
   // The rival has one dish, and would win by swapping "dye" and "puck".
   duel = table_of("rot bake, bold dye, bed keen, fried rice, sweet cam, pink puck")
-  expect duel.after(swap_of(duel, "dye", "puck")).outcome() == :won(:rival)
+  expect duel.after(swap_of(duel, "dye puck")).outcome() == :won(:rival)
   next = duel.after(best_chain(duel, each(2..=4))[0])
   for reply in next.legal_swaps() { expect next.after(reply).outcome() != :won(:rival) }
 }

@@ -1,7 +1,7 @@
 import ./deal { deal }
 import ./tables {
-  can_force_win, dishes_of, picked, play, play_swap, quiet_duel, quiet_swap, sample_table, swap_of,
-  table_of,
+  can_force_win, dishes_of, picked, play, play_swap, quiet_duel, quiet_swap, sample_table,
+  split_swaps, swap_of, table_of,
 }
 
 fn sample() -> Session { Session.new(sample_table(), Rival { level: :waiter }) }
@@ -109,8 +109,7 @@ test "the kitchen closes after the rival's swap in round 20, and one dish then w
 // line and the menu that's printed below it.
 fn follow(edit duel: Game, line: Str, menu_line: Str) {
   (before, some(after)) = line.cut_text(" -> ") else panic("not a swap")
-  [first, second] = before.words().list().last_items(2) else panic("not two words")
-  swap = swap_of(duel, first, second)
+  swap = swap_of(duel, before.words().list().last_items(2).join(" "))
   in_play = [0, 1, 2, 3, 4, 5].filter(plate => not duel.is_served(plate))
   play_swap(edit duel, swap)
   expect after.trim_suffix(".").cut_text(" (").0 == line_for(duel, swap)
@@ -200,10 +199,7 @@ test "the rival's swap can't be undone" {
 
 test "an older table can't come back by a longer way round" {
   var duel = sample_table()
-  play(edit duel, "hake", "red")
-  play(edit duel, "pie", "ride")
-  play(edit duel, "cot", "ram")
-  play(edit duel, "rye", "pied")
+  play(edit duel, "hake red, pie ride, cot ram, rye pied")
   var sitting = sitting_at(duel, Rival { level: :waiter })
   expect sitting.respond("rot cam") == "That would repeat an earlier table.\n{swap_prompt}"
   expect sitting.duel == duel
@@ -326,9 +322,9 @@ test "`hint` looks three swaps ahead at every level" {
   expect sitting.respond("hint").lines().count(line => line.contains(" -> ")) == 3
 }
 
-fn sitting_after(seed: Int, rival: Rival, lines: Str) -> Session {
+fn sitting_after(seed: Int, rival: Rival, swaps: Str) -> Session {
   var sitting = Session.new(deal(seed), rival)
-  for line in lines.split(',') { _ = sitting.respond(line) }
+  for line in split_swaps(swaps) { _ = sitting.respond(line) }
   sitting
 }
 
@@ -407,10 +403,9 @@ test "a draw is declined in round 1, and that changes nothing" {
 }
 
 test "a draw is declined while either waiter leads, though Gaston sees no win" {
-  (first, second, score) = each(("cot", "hake", (1, 0)), ("hake", "ram", (0, 1)))
+  (swaps, score) = each(("pie ride, cot hake", (1, 0)), ("pie ride, hake ram", (0, 1)))
   var duel = sample_table()
-  play(edit duel, "pie", "ride")
-  play(edit duel, first, second)
+  play(edit duel, swaps)
   expect (duel.score(:player), duel.score(:rival)) == score
   expect not can_force_win(duel, :rival, 4)
 
@@ -426,7 +421,8 @@ test "a draw is agreed even if I could have forced a win" {
 }
 
 test "a retry forgets an agreed draw" {
-  var sitting = sitting_after(46, Rival { level: :waiter }, "draw slake, starred chuffed, draw")
+  var sitting = sitting_after(46, Rival { level: :waiter }, "draw slake, starred chuffed")
+  expect sitting.respond("draw").starts_with("You agree to stop.")
   expect sitting.respond("retry 2").starts_with("Back to round 2.\nRound 2 of 20.")
   expect sitting == Session { ..sitting_after(46, sitting.rival, "draw slake"), is_retry: true }
 }

@@ -30,7 +30,13 @@ pub fn sample_table() -> Game {
   table_of("cot hake, bold pie, red keen, ride dice, sweet ram, pink buck")
 }
 
-pub fn swap_of(duel: Game, first: Str, second: Str) -> Swap {
+// Every list of swaps in the tests is written as "cot hake, pie ride", on any number of lines.
+pub fn split_swaps(swaps: Str) -> List<Text> {
+  swaps.split(',').map(swap => "{swap.trim()}").filter(swap => not swap.is_empty())
+}
+
+pub fn swap_of(duel: Game, words: Str) -> Swap {
+  [first, second] = words.words().list() else panic("not two words")
   Swap {
     first: duel.menu.find(word(first)) else panic("not on the table"),
     second: duel.menu.find(word(second)) else panic("not on the table"),
@@ -43,8 +49,9 @@ pub fn play_swap(edit duel: Game, swap: Swap) {
   duel = duel.after(swap)
 }
 
-pub fn play(edit duel: Game, first: Str, second: Str) {
-  play_swap(edit duel, swap_of(duel, first, second))
+// The two waiters make these swaps in turn.
+pub fn play(edit duel: Game, swaps: Str) {
+  for words in split_swaps(swaps) { play_swap(edit duel, swap_of(duel, words)) }
 }
 
 // Returns an allowed swap that leaves both waiters with no dish.
