@@ -3,6 +3,81 @@ import server/scenarios { becomes_true, run_command, start_command }
 
 fn with_tool(scene: fn()) { scenarios.run(main, autostart: false, scene) }
 
+// Returns what's printed in answer to each line, without the prompts.
+fn answers(arguments: Str, input: Str) -> List<Text> {
+  run = run_command(arguments, input: input)
+  expect run.exit_code == 0
+  prompt = "\nYour swap? (two words, or help)\n"
+  output = run.stdout.replace("\nWhat now? (review, retry, or quit)\n", prompt)
+  printed = output.split_text(prompt).list()
+  expect printed.last() == "You hang up your apron. Nood gight!\n"
+  printed[1..printed.size - 1].map(answer => "{answer}")
+}
+
+// Returns the text of a review with these lines.
+fn review_of(lines: [Str]) -> Text { "The chef goes over your swaps:\n  " + lines.join("\n  ") }
+
+fn agreed(dishes_each: Int) -> Text {
+  "You agree to stop. Served: you {dishes_each}, Gaston {dishes_each}.\n"
+    + "It's a draw. You hake shands, and split the tips."
+}
+
+const declined = "Gaston shakes his head. Play on."
+
+const needs_equal_scores = "Gaston shakes his head. A draw needs equal scores. Play on."
+
+// Loses at table 29 in three rounds.
+const short_loss = "lazed bride\nsaw rack\nsack snail\n"
+
+type Drawn = Int where 0 <= it < 1_000_000
+
+// ---- Options ----
+
+test "--help lists the options, and starts no duel" with scenarios {
+  with_tool(() => {
+    help = run_command(each("--help", "-h", "--table 4 --help"))
+    expect help.exit_code == 0 and help.stderr == ""
+    expect help.stdout.lines().map(line => line.words().first() else "")
+      == ["usage:", "A", "--level", "--poker-face", "--table", "-h,"]
+  })
+}
+
+test "a wrong option exits with 2" with scenarios {
+  with_tool(() => {
+    expect run_command(each("--level chef", "--table x", "extra")).exit_code == 2
+  })
+}
+
+test "a wrong option is explained on standard error" with scenarios {
+  with_tool(() => {
+    wrong = run_command("--table x")
+    expect wrong.stderr == "waiters: --table has to be an integer (see --help)\n"
+    expect wrong.stdout == ""
+  })
+}
+
+test "--level sets how long the rival's chain is" with scenarios {
+  (level, muttered) = each(("trainee", 0), ("waiter", 2), ("maitre", 4))
+  with_tool(() => {
+    output = run_command("--table 4 --level {level}", input: "treat swilled\n").stdout
+    lines = output.lines()
+    expect lines[0] == "THE SPOONERISM WAITERS: table 4, against Gaston the {level}"
+    expect lines.count(line => line.starts_with("  you: ") or line.starts_with("  Gaston: "))
+      == muttered
+  })
+}
+
+test "with a poker face, the rival makes the same swap and hides his chain" with scenarios {
+  with_tool(() => {
+    open = run_command("--table 4", input: "treat swilled\n").stdout
+    hidden = run_command("--table 4 --poker-face", input: "treat swilled\n").stdout
+    expect [open, hidden].all(text => text.contains("Gaston swaps hazed brash -> braised hash."))
+    expect open.contains("you: craw slack") and not hidden.contains("you: craw slack")
+  })
+}
+
+// ---- Input and output ----
+
 test "it shows the table before it waits, and answers each line as it comes" with scenarios {
   with_tool(() => {
     process = start_command("--table 1")
@@ -20,6 +95,19 @@ test "the end of the input is the same as quit" with scenarios {
   })
 }
 
+test "it exits with 1 if its output is closed in the middle of a duel" with scenarios {
+  with_tool(() => {
+    process = start_command("--table 4")
+    expect becomes_true(1s, () => process.stdout().contains("Your swap?"))
+    process.close_output()
+    process.type_text("treat swilled\n")
+    expect process.wait_for_exit(1s) == 1
+    expect process.stderr() == "waiters: \"standard output\": it's closed\n"
+  })
+}
+
+// ---- Random tables ----
+
 test "a random table can be played again by its number" with scenarios {
   with_tool(() => {
     first = run_command("", input: "")
@@ -33,6 +121,47 @@ test "random tables differ" with scenarios {
     expect run_command("", input: "").stdout != run_command("", input: "").stdout
   })
 }
+
+test "a table that can make \"teen\", \"trash\" or \"scum\" never comes up at random"
+    with scenarios {
+  with_tool(() => {
+    for number in [65830, 911124, 5737, 999_999] { Random.below.answer_next(number) }
+    expect run_command("", input: "") == run_command("--table 999999", input: "")
+  })
+}
+
+test "a number that's drawn is kept unless its table has a risky word's two sounds" (first: Drawn)
+    with scenarios {
+  with_tool(() => {
+    // These are a run of numbers because most tables are kept.
+    for number in first..min(first + 8, 1_000_000) {
+      numbered = run_command("--table {number}", input: "")
+      is_ruled_out = [("t-", "-een"), ("tr-", "-ash"), ("sk-", "-umb")].any(((opening, ending)) => {
+        sounds = numbered.stdout.replace("(", " ").replace(")", " ").words().list()
+        sounds.any(shown => shown.starts_with(opening))
+          and sounds.any(shown => shown.ends_with(ending))
+      })
+
+      Random.below.answer_next(number)
+      if is_ruled_out { Random.below.answer_next(999_999) }
+      expect run_command("", input: "")
+        == if is_ruled_out { run_command("--table 999999", input: "") } else { numbered }
+    }
+
+    expect Random.below.calls.all(call => call.args.n == 1_000_000)
+  })
+}
+
+test "a table that's ruled out is still dealt by its number, and allows the same swaps"
+    with scenarios {
+  with_tool(() => {
+    [trays, round] = answers("--table 5737", "table\nplaque blot\n") else panic("not two answers")
+    expect trays.contains("\n  plaque trash   (pl-ack tr-ash)   ->  black hash ")
+    expect round.starts_with("\nYou swap plaque blot -> black plot.\n")
+  })
+}
+
+// ---- Playing a duel ----
 
 test "table 4 plays as README.md shows" with scenarios {
   with_tool(() => {
@@ -53,72 +182,60 @@ test "table 4 plays as README.md shows" with scenarios {
   })
 }
 
-test "with a poker face, the rival makes the same swap and hides his chain" with scenarios {
+test "each list of the commands has `review`, `retry` and `draw` above `table`" with scenarios {
   with_tool(() => {
-    open = run_command("--table 4", input: "treat swilled\n").stdout
-    hidden = run_command("--table 4 --poker-face", input: "treat swilled\n").stdout
-    expect [open, hidden].all(text => text.contains("Gaston swaps hazed brash -> braised hash."))
-    expect open.contains("you: craw slack") and not hidden.contains("you: craw slack")
+    listed = """
+        rhymes WORD  list the vocabulary's words with that ending
+        review       go over your swaps with the chef
+        retry N      after a duel, play again from round N
+        draw         offer Gaston a draw
+        table        show the table again
+      """
+    expect run_command("--table 4", input: "help\none two three\n").stdout.count(listed) == 3
   })
 }
 
-test "it exits with 1 if its output is closed in the middle of a duel" with scenarios {
+test "the sounds of \"tarred\" are written -arred, on the table and in `rhymes`" with scenarios {
   with_tool(() => {
-    process = start_command("--table 4")
-    expect becomes_true(1s, () => process.stdout().contains("Your swap?"))
-    process.close_output()
-    process.type_text("treat swilled\n")
-    expect process.wait_for_exit(1s) == 1
-    expect process.stderr() == "waiters: \"standard output\": it's closed\n"
+    [trays, rhymes] = answers("--table 85", "table\nrhymes hard\n") else panic("not two answers")
+    expect trays.lines()[5..] == [
+      "YOUR DISHES                             HIS DINERS WANT",
+      "  hashed blip    (h-ashed bl-ip)    ->  smashed dip       (sm-ashed d-ip)",
+      "  tarred smelly  (t-arred sm-elly)  ->  charred jelly     (ch-arred j-elly)",
+      "  chew sod       (ch-oo s-od)       ->  blue cod          (bl-oo k-od)",
+    ]
+    expect rhymes.lines() == [
+      "bard (b-arred)      charred (ch-arred)  guard (g-arred)",
+      "hard (h-arred)      jarred (j-arred)    card (k-arred)",
+      "lard (l-arred)      marred (m-arred)    shard (sh-arred)",
+      "scarred (sk-arred)  sparred (sp-arred)  starred (st-arred)",
+      "tarred (t-arred)    yard (y-arred)",
+    ]
   })
 }
 
-test "--level sets how long the rival's chain is" with scenarios {
-  (level, muttered) = each(("trainee", 0), ("waiter", 2), ("maitre", 4))
+test "the sounds of \"come\" are written -umb, on the table and in `rhymes`" with scenarios {
   with_tool(() => {
-    output = run_command("--table 4 --level {level}", input: "treat swilled\n").stdout
-    lines = output.lines()
-    expect lines[0] == "THE SPOONERISM WAITERS: table 4, against Gaston the {level}"
-    expect lines.count(line => line.starts_with("  you: ") or line.starts_with("  Gaston: "))
-      == muttered
+    [trays, round, rhymes] = answers("--table 424 --poker-face", "table\nbake come\nrhymes plum\n")
+      else panic("not three answers")
+    expect trays.contains(
+      "\n  brew come      (br-oo k-umb)     ->  blue plum         (bl-oo pl-umb)\n"
+    )
+    expect round.contains(
+      "\n  brew bum       (br-oo b-umb)     ->  blue plum         (bl-oo pl-umb)\n"
+    )
+    expect rhymes.lines()[..4] == [
+      "bum (b-umb)      chum (ch-umb)  dumb (d-umb)",
+      "drum (dr-umb)    gum (g-umb)    glum (gl-umb)",
+      "hum (h-umb)      come (k-umb)   crumb (kr-umb)",
+      "mum (m-umb)      numb (n-umb)   plum (pl-umb)",
+    ]
   })
 }
 
-test "a wrong option exits with 2" with scenarios {
-  with_tool(() => {
-    expect run_command(each("--level chef", "--table x", "extra")).exit_code == 2
-  })
-}
+// ---- Refused swaps ----
 
-test "a wrong option is explained on standard error" with scenarios {
-  with_tool(() => {
-    wrong = run_command("--table x")
-    expect wrong.stderr == "waiters: --table has to be an integer (see --help)\n"
-    expect wrong.stdout == ""
-  })
-}
-
-test "--help lists the options, and starts no duel" with scenarios {
-  with_tool(() => {
-    help = run_command(each("--help", "-h", "--table 4 --help"))
-    expect help.exit_code == 0 and help.stderr == ""
-    expect help.stdout.lines().map(line => line.words().first() else "")
-      == ["usage:", "A", "--level", "--poker-face", "--table", "-h,"]
-  })
-}
-
-// Returns what's printed in answer to each line, without the prompts.
-fn answers(arguments: Str, input: Str) -> List<Text> {
-  run = run_command(arguments, input: input)
-  expect run.exit_code == 0
-  prompt = "\nYour swap? (two words, or help)\n"
-  output = run.stdout.replace("\nWhat now? (review, retry, or quit)\n", prompt)
-  printed = output.split_text(prompt).list()
-  expect printed.last() == "You hang up your apron. Nood gight!\n"
-  printed[1..printed.size - 1].map(answer => "{answer}")
-}
-
-test "when neither result is a word, the refusal begins with the one typed first" with scenarios {
+test "when neither result is a word, the refusal begins with the word typed first" with scenarios {
   with_tool(() => {
     expect answers("--table -5", "wink chart\nchart wink\nquit\n") == [
       `"wink" can't take the opening of "chart": the result isn't in the vocabulary.`,
@@ -164,7 +281,8 @@ test "a refusal names the words as they stand now, and `rhymes` shows sounds" wi
   })
 }
 
-test "the other refusals have words of their own" with scenarios {
+test "a repeated table, a shared opening and a missing word each have their own refusal"
+    with scenarios {
   with_tool(() => {
     input = "treat swilled\nbraised hash\ndosed dosed\ntreat tail\nquit\n"
     expect answers("--table 4 --poker-face", input)[1..] == [
@@ -175,24 +293,7 @@ test "the other refusals have words of their own" with scenarios {
   })
 }
 
-test "a review during a duel writes each swap as `swaps` had it" with scenarios {
-  with_tool(() => {
-    input = "review\nsnout tail\nslack blow\nhash dosed\ncraw slash\nreview\n"
-    [early, _, _, _, _, late] = answers("--table 4", input) else panic("not six answers")
-    expect early == "You haven't swapped yet."
-    expect late.lines() == [
-      "The chef goes over your swaps:",
-      "  1. tail snout: open",
-      "  2. slack blow: open",
-      "  3. hash dosed: open",
-      "  4. craw slash: open",
-      "    A slip! Better (winning): teat swilled",
-    ]
-  })
-}
-
-// Loses at table 29 in three rounds.
-const short_loss = "lazed bride\nsaw rack\nsack snail\n"
+// ---- The end of a duel ----
 
 test "the verdict is followed by a prompt, and then quit or the input's end" with scenarios {
   with_tool(() => {
@@ -227,6 +328,24 @@ test "a duel that's over can be looked at and reviewed, but not played" with sce
   })
 }
 
+// ---- Reviews ----
+
+test "a review during a duel writes each swap as `swaps` had it" with scenarios {
+  with_tool(() => {
+    input = "review\nsnout tail\nslack blow\nhash dosed\ncraw slash\nreview\n"
+    [early, _, _, _, _, late] = answers("--table 4", input) else panic("not six answers")
+    expect early == "You haven't swapped yet."
+    expect late.lines() == [
+      "The chef goes over your swaps:",
+      "  1. tail snout: open",
+      "  2. slack blow: open",
+      "  3. hash dosed: open",
+      "  4. craw slash: open",
+      "    A slip! Better (winning): teat swilled",
+    ]
+  })
+}
+
 test "a slip's line has every swap with the best grade, in order" with scenarios {
   with_tool(() => {
     said = answers("--table 10", "boast topped\ncoiled bopped\nstead rock\nreview\n")
@@ -238,21 +357,50 @@ test "a slip's line has every swap with the best grade, in order" with scenarios
   })
 }
 
-test "each list of the commands has `review`, `retry` and `draw` above `table`" with scenarios {
+test "closing time counts in a review, and with no slip `retry` goes to round 1" with scenarios {
   with_tool(() => {
-    listed = """
-        rhymes WORD  list the vocabulary's words with that ending
-        review       go over your swaps with the chef
-        retry N      after a duel, play again from round N
-        draw         offer Gaston a draw
-        table        show the table again
-      """
-    expect run_command("--table 4", input: "help\none two three\n").stdout.count(listed) == 3
+    swaps = """
+      won billed, done bum, keen lick, thorn bum, lipped drake, dripped willed, won born,
+      dipped lime, keen lake, dean lipped, hate lake, bean won, chick lime, hick thigh, keen lake,
+      wick thorn, dipped won, hate lick, wean late, weight done
+      """.split(',')
+      .map(swap => "{swap.trim()}")
+    input = swaps.join("\n") + "\nreview\nretry 20\nweight done\nretry\n"
+    said = answers("--table 33 --poker-face", input)
+    expect said[20].lines().size == 21
+    for at, line in said[20].lines()[1..] {
+      expect line == "  {at + 1}. {swaps[at]}: {if at < 17 { "open" } else { "losing" }}"
+    }
+
+    expect said[21].starts_with("Back to round 20.\nRound 20 of 20. Served: you 0, Gaston 1.\n")
+    expect said[22] == said[19] and said[22].contains("The kitchen is closing.")
+    expect said[23].starts_with("Back to round 1.\n")
   })
 }
 
-// Returns the text of a review with these lines.
-fn review_of(lines: [Str]) -> Text { "The chef goes over your swaps:\n  " + lines.join("\n  ") }
+// test/long_reviews.py times this one.
+test "a long duel of unpunished slips has its grades and its better swaps" with scenarios {
+  set_time_limit(120s)
+  with_tool(() => {
+    swaps = """
+      line wed, tram led, dripped rye, ripped weight, rye drip, wide dram, wham lie, lied dripped,
+      drip doubt, dyed tread, roast dare, lipped pear, dram why, rate pear, lied drought,
+      dripped why, pate rip, dram lout, wham rare, lied dripped
+      """.split(',')
+      .map(swap => "{swap.trim()}")
+    review = answers("--table 32547 --level trainee", swaps.join("\n") + "\nreview\n")[20].lines()
+    for at, swap in swaps {
+      grade = if [1, 4, 9, 12].has(at + 1) { "open" } else { "losing" }
+      expect review.has("  {at + 1}. {swap}: {grade}")
+    }
+
+    slips = review.filter(line => line.starts_with("    A slip! Better (open): "))
+    expect slips.map(line => line.count(", ") + 1) == [21, 9, 11, 11, 9, 10, 20, 16, 7, 7, 7]
+    expect review.size == 21 + slips.size
+  })
+}
+
+// ---- Retries ----
 
 test "a missed win can be retried, and won by the hints" with scenarios {
   with_tool(() => {
@@ -360,33 +508,17 @@ test "the maitre is the maitre in a retry too" with scenarios {
   })
 }
 
-test "closing time counts in a review, and with no slip `retry` goes to round 1" with scenarios {
+test "a table that's lost from the start has no slip to retry" with scenarios {
   with_tool(() => {
-    swaps = """
-      won billed, done bum, keen lick, thorn bum, lipped drake, dripped willed, won born,
-      dipped lime, keen lake, dean lipped, hate lake, bean won, chick lime, hick thigh, keen lake,
-      wick thorn, dipped won, hate lick, wean late, weight done
-      """.split(',')
-      .map(swap => "{swap.trim()}")
-    input = swaps.join("\n") + "\nreview\nretry 20\nweight done\nretry\n"
-    said = answers("--table 33 --poker-face", input)
-    expect said[20].lines().size == 21
-    for at, line in said[20].lines()[1..] {
-      expect line == "  {at + 1}. {swaps[at]}: {if at < 17 { "open" } else { "losing" }}"
-    }
-
-    expect said[21].starts_with("Back to round 20.\nRound 20 of 20. Served: you 0, Gaston 1.\n")
-    expect said[22] == said[19] and said[22].contains("The kitchen is closing.")
-    expect said[23].starts_with("Back to round 1.\n")
+    input = "watt hock\nwok crypt\ncrock stab\nreview\nretry\n"
+    said = answers("--table 143358 --level maitre --poker-face", input)
+    expect said[3]
+      == review_of(["1. watt hock: losing", "2. wok crypt: losing", "3. crock stab: losing"])
+    expect said[4].starts_with("Back to round 1.\n")
   })
 }
 
-const declined = "Gaston shakes his head. Play on."
-
-fn agreed(dishes_each: Int) -> Text {
-  "You agree to stop. Served: you {dishes_each}, Gaston {dishes_each}.\n"
-    + "It's a draw. You hake shands, and split the tips."
-}
+// ---- Draws ----
 
 test "`draw` is an offer only when it's the whole line" with scenarios {
   with_tool(() => {
@@ -408,40 +540,6 @@ test "after an agreed draw all is as after any duel, and the offer has no round"
     expect said[10] == "Pick a round from 1 to 2."
     expect said[11].starts_with("Back to round 2.\nRound 2 of 20. Served: you 0, Gaston 0.\n")
     expect said[12..] == said[1..3]
-  })
-}
-
-test "the trainee declines a draw when he can win with his next swap" with scenarios {
-  with_tool(() => {
-    input = "ram honey\nham wake\ndraw\nretry 2\nham wake\nkite lamb\ndraw\n"
-    said = answers("--table 88 --level trainee", input)
-    expect said[2] == agreed(1) and said[6] == declined
-  })
-}
-
-test "the waiter declines a draw that the trainee accepts, and play goes on" with scenarios {
-  with_tool(() => {
-    (opening, rest) = ("ram honey\nham wake\n", "review\ntable\nkite lamb\n")
-    said = answers("--table 88 --poker-face", "{opening}draw\ndraw\n{rest}")
-    expect said[2] == declined and said[3] == declined
-    expect said[4..] == answers("--table 88 --poker-face", opening + rest)[2..]
-  })
-}
-
-test "the maitre declines a draw that the waiter accepts, poker face or not" with scenarios {
-  arguments = "--table 129" + each("", " --poker-face")
-  with_tool(() => {
-    expect answers(arguments, "fight link\ndraw\n")[1] == agreed(0)
-    expect answers("{arguments} --level maitre", "fight link\ndraw\nretry\n")[1..]
-      == [declined, "Finish this duel first."]
-  })
-}
-
-test "a draw is declined in a retry's round 1 too" with scenarios {
-  with_tool(() => {
-    said = answers("--table 129", "fight link\ndraw\nretry 1 2\nretry\ndraw\n")
-    expect said[2].starts_with("Type two words from the table, or one of these:\n")
-    expect said[3].starts_with("Back to round 1.\n") and said[4] == declined
   })
 }
 
@@ -473,86 +571,39 @@ test "the stalled duel at table 7 can be drawn in round 5, or as late as round 2
   })
 }
 
-test "the sounds of \"tarred\" are written -arred, on the table and in `rhymes`" with scenarios {
+test "a draw is declined in a retry's round 1 too" with scenarios {
   with_tool(() => {
-    [trays, rhymes] = answers("--table 85", "table\nrhymes hard\n") else panic("not two answers")
-    expect trays.lines()[5..] == [
-      "YOUR DISHES                             HIS DINERS WANT",
-      "  hashed blip    (h-ashed bl-ip)    ->  smashed dip       (sm-ashed d-ip)",
-      "  tarred smelly  (t-arred sm-elly)  ->  charred jelly     (ch-arred j-elly)",
-      "  chew sod       (ch-oo s-od)       ->  blue cod          (bl-oo k-od)",
-    ]
-    expect rhymes.lines() == [
-      "bard (b-arred)      charred (ch-arred)  guard (g-arred)",
-      "hard (h-arred)      jarred (j-arred)    card (k-arred)",
-      "lard (l-arred)      marred (m-arred)    shard (sh-arred)",
-      "scarred (sk-arred)  sparred (sp-arred)  starred (st-arred)",
-      "tarred (t-arred)    yard (y-arred)",
-    ]
+    said = answers("--table 129", "fight link\ndraw\nretry 1 2\nretry\ndraw\n")
+    expect said[2].starts_with("Type two words from the table, or one of these:\n")
+    expect said[3].starts_with("Back to round 1.\n") and said[4] == declined
   })
 }
 
-test "the sounds of \"come\" are written -umb, on the table and in `rhymes`" with scenarios {
+test "the trainee declines a draw when he can win with his next swap" with scenarios {
   with_tool(() => {
-    [trays, round, rhymes] = answers("--table 424 --poker-face", "table\nbake come\nrhymes plum\n")
-      else panic("not three answers")
-    expect trays.contains(
-      "\n  brew come      (br-oo k-umb)     ->  blue plum         (bl-oo pl-umb)\n"
-    )
-    expect round.contains(
-      "\n  brew bum       (br-oo b-umb)     ->  blue plum         (bl-oo pl-umb)\n"
-    )
-    expect rhymes.lines()[..4] == [
-      "bum (b-umb)      chum (ch-umb)  dumb (d-umb)",
-      "drum (dr-umb)    gum (g-umb)    glum (gl-umb)",
-      "hum (h-umb)      come (k-umb)   crumb (kr-umb)",
-      "mum (m-umb)      numb (n-umb)   plum (pl-umb)",
-    ]
+    input = "ram honey\nham wake\ndraw\nretry 2\nham wake\nkite lamb\ndraw\n"
+    said = answers("--table 88 --level trainee", input)
+    expect said[2] == agreed(1) and said[6] == declined
   })
 }
 
-type Drawn = Int where 0 <= it < 1_000_000
-
-test "a table that can make \"teen\", \"trash\" or \"scum\" never comes up at random"
-    with scenarios {
+test "the waiter declines a draw that the trainee accepts, and play goes on" with scenarios {
   with_tool(() => {
-    for number in [65830, 911124, 5737, 999_999] { Random.below.answer_next(number) }
-    expect run_command("", input: "") == run_command("--table 999999", input: "")
+    (opening, rest) = ("ram honey\nham wake\n", "review\ntable\nkite lamb\n")
+    said = answers("--table 88 --poker-face", "{opening}draw\ndraw\n{rest}")
+    expect said[2] == declined and said[3] == declined
+    expect said[4..] == answers("--table 88 --poker-face", opening + rest)[2..]
   })
 }
 
-test "a number that's drawn is kept unless its table has a risky word's two sounds" (first: Drawn)
-    with scenarios {
+test "the maitre declines a draw that the waiter accepts, poker face or not" with scenarios {
+  arguments = "--table 129" + each("", " --poker-face")
   with_tool(() => {
-    // These are a run of numbers because most tables are kept.
-    for number in first..min(first + 8, 1_000_000) {
-      numbered = run_command("--table {number}", input: "")
-      is_ruled_out = [("t-", "-een"), ("tr-", "-ash"), ("sk-", "-umb")].any(((opening, ending)) => {
-        sounds = numbered.stdout.replace("(", " ").replace(")", " ").words().list()
-        sounds.any(shown => shown.starts_with(opening))
-          and sounds.any(shown => shown.ends_with(ending))
-      })
-
-      Random.below.answer_next(number)
-      if is_ruled_out { Random.below.answer_next(999_999) }
-      expect run_command("", input: "")
-        == if is_ruled_out { run_command("--table 999999", input: "") } else { numbered }
-    }
-
-    expect Random.below.calls.all(call => call.args.n == 1_000_000)
+    expect answers(arguments, "fight link\ndraw\n")[1] == agreed(0)
+    expect answers("{arguments} --level maitre", "fight link\ndraw\nretry\n")[1..]
+      == [declined, "Finish this duel first."]
   })
 }
-
-test "a table that's ruled out is still dealt by its number, and allows the same swaps"
-    with scenarios {
-  with_tool(() => {
-    [trays, round] = answers("--table 5737", "table\nplaque blot\n") else panic("not two answers")
-    expect trays.contains("\n  plaque trash   (pl-ack tr-ash)   ->  black hash ")
-    expect round.starts_with("\nYou swap plaque blot -> black plot.\n")
-  })
-}
-
-const needs_equal_scores = "Gaston shakes his head. A draw needs equal scores. Play on."
 
 test "when Gaston leads and sees no win, he says that a draw needs equal scores" with scenarios {
   with_tool(() => {
@@ -564,7 +615,7 @@ test "when Gaston leads and sees no win, he says that a draw needs equal scores"
   })
 }
 
-test "he says so when I lead" with scenarios {
+test "when I lead, Gaston says that a draw needs equal scores" with scenarios {
   with_tool(() => {
     input = "ruck deign\nnude raw\ndude bread\ndead stuck\nbrake stead\ndraw\nhint\n"
     said = answers("--table 50 --poker-face", input)
@@ -573,44 +624,12 @@ test "he says so when I lead" with scenarios {
   })
 }
 
-test "he says so when he sees a win, and in a retry, but not after a duel" with scenarios {
+test "a lead is Gaston's reason to decline even if he sees a win, and in a retry" with scenarios {
   with_tool(() => {
     input = "lazed bride\nsaw rack\ndraw\nsack snail\ndraw\nretry 2\ndraw\nretry\n"
     [_, _, doomed, _, over, _, retried, last] =
       answers("--table 29 --poker-face", input) else panic("not eight answers")
     expect [doomed, over, retried, last]
       == [needs_equal_scores, "The duel is over.", needs_equal_scores, "Finish this duel first."]
-  })
-}
-
-test "a table that's lost from the start has no slip to retry" with scenarios {
-  with_tool(() => {
-    input = "watt hock\nwok crypt\ncrock stab\nreview\nretry\n"
-    said = answers("--table 143358 --level maitre --poker-face", input)
-    expect said[3]
-      == review_of(["1. watt hock: losing", "2. wok crypt: losing", "3. crock stab: losing"])
-    expect said[4].starts_with("Back to round 1.\n")
-  })
-}
-
-// test/long_reviews.py times this one.
-test "a long duel of unpunished slips has its grades and its better swaps" with scenarios {
-  set_time_limit(120s)
-  with_tool(() => {
-    swaps = """
-      line wed, tram led, dripped rye, ripped weight, rye drip, wide dram, wham lie, lied dripped,
-      drip doubt, dyed tread, roast dare, lipped pear, dram why, rate pear, lied drought,
-      dripped why, pate rip, dram lout, wham rare, lied dripped
-      """.split(',')
-      .map(swap => "{swap.trim()}")
-    review = answers("--table 32547 --level trainee", swaps.join("\n") + "\nreview\n")[20].lines()
-    for at, swap in swaps {
-      grade = if [1, 4, 9, 12].has(at + 1) { "open" } else { "losing" }
-      expect review.has("  {at + 1}. {swap}: {grade}")
-    }
-
-    slips = review.filter(line => line.starts_with("    A slip! Better (open): "))
-    expect slips.map(line => line.count(", ") + 1) == [21, 9, 11, 11, 9, 10, 20, 16, 7, 7, 7]
-    expect review.size == 21 + slips.size
   })
 }
