@@ -1,7 +1,52 @@
 // These tests run the real main on a simulated machine.
-import server/scenarios { becomes_true, run_command, start_command }
+import server/scenarios { HostProcess, becomes_true, run_command, start_command }
+import ./tables { split_swaps }
 
 fn with_tool(scene: fn()) { scenarios.run(main, autostart: false, scene) }
+
+// Someone at the keyboard of a program that's running.
+type Player { process: HostProcess, typed: Text = "" }
+
+// Returns what's printed from this byte on, up to the line that prompts for more.
+fn read_answer(process: HostProcess, from: Int) -> Text {
+  prompts: List<Str> = [
+    "\nYour swap? (two words, or help)\n",
+    "\nWhat now? (review, retry, or quit)\n",
+  ]
+  expect becomes_true(1s, () => prompts.any(prompt => process.stdout()[from..].ends_with(prompt)))
+  printed = process.stdout()
+  printed[from..].trim_suffix("\n").cut_last('\n').0
+}
+
+// Types a line, and returns the answer to it.
+fn Player.says(edit self, line: Str) -> Text {
+  from = @process.stdout().size
+  @typed.add("{line}\n")
+  @process.type_text("{line}\n")
+  read_answer(@process, from)
+}
+
+// Types swaps that have to be accepted. Gaston replies to each.
+fn Player.plays(edit self, swaps: Str) {
+  for swap in split_swaps(swaps) { expect @says(swap).starts_with("\nYou swap {swap} -> ") }
+}
+
+// Starts the program for a scene, and then checks that it says goodbye when its input ends.
+fn with_player(arguments: Str, scene: fn(edit Player)) {
+  with_tool(() => {
+    var player = Player { process: start_command(arguments) }
+    _ = read_answer(player.process, 0)
+    scene(edit player)
+    player.process.close_input()
+    expect player.process.wait_for_exit(1s) == 0
+    expect player.process.stdout().ends_with(")\nYou hang up your apron. Nood gight!\n")
+
+    // The lines get the same answers if they come all at once. `stet test --thorough` also tries
+    // damaged copies of this input, which it doesn't do for lines that are typed.
+    piped = run_command(arguments, input: player.typed)
+    expect piped.exit_code == 0 and piped.stdout == player.process.stdout()
+  })
+}
 
 // Returns what's printed in answer to each line, without the prompts.
 fn answers(arguments: Str, input: Str) -> List<Text> {
@@ -22,12 +67,16 @@ fn agreed(dishes_each: Int) -> Text {
     + "It's a draw. You hake shands, and split the tips."
 }
 
+fn cant_take(taker: Str, giver: Str) -> Text {
+  "\"{taker}\" can't take the opening of \"{giver}\": the result isn't in the vocabulary."
+}
+
 const declined = "Gaston shakes his head. Play on."
 
 const needs_equal_scores = "Gaston shakes his head. A draw needs equal scores. Play on."
 
 // Loses at table 29 in three rounds.
-const short_loss = "lazed bride\nsaw rack\nsack snail\n"
+const short_loss = "lazed bride, saw rack, sack snail"
 
 type Drawn = Int where 0 <= it < 1_000_000
 
@@ -154,10 +203,9 @@ test "a number that's drawn is kept unless its table has a risky word's two soun
 
 test "a table that's ruled out is still dealt by its number, and allows the same swaps"
     with scenarios {
-  with_tool(() => {
-    [trays, round] = answers("--table 5737", "table\nplaque blot\n") else panic("not two answers")
-    expect trays.contains("\n  plaque trash   (pl-ack tr-ash)   ->  black hash ")
-    expect round.starts_with("\nYou swap plaque blot -> black plot.\n")
+  with_player("--table 5737", (edit player) => {
+    expect player.says("table").contains("\n  plaque trash   (pl-ack tr-ash)   ->  black hash ")
+    expect player.says("plaque blot").starts_with("\nYou swap plaque blot -> black plot.\n")
   })
 }
 
@@ -196,15 +244,14 @@ test "each list of the commands has `review`, `retry` and `draw` above `table`" 
 }
 
 test "the sounds of \"tarred\" are written -arred, on the table and in `rhymes`" with scenarios {
-  with_tool(() => {
-    [trays, rhymes] = answers("--table 85", "table\nrhymes hard\n") else panic("not two answers")
-    expect trays.lines()[5..] == [
+  with_player("--table 85", (edit player) => {
+    expect player.says("table").lines()[5..] == [
       "YOUR DISHES                             HIS DINERS WANT",
       "  hashed blip    (h-ashed bl-ip)    ->  smashed dip       (sm-ashed d-ip)",
       "  tarred smelly  (t-arred sm-elly)  ->  charred jelly     (ch-arred j-elly)",
       "  chew sod       (ch-oo s-od)       ->  blue cod          (bl-oo k-od)",
     ]
-    expect rhymes.lines() == [
+    expect player.says("rhymes hard").lines() == [
       "bard (b-arred)      charred (ch-arred)  guard (g-arred)",
       "hard (h-arred)      jarred (j-arred)    card (k-arred)",
       "lard (l-arred)      marred (m-arred)    shard (sh-arred)",
@@ -215,16 +262,12 @@ test "the sounds of \"tarred\" are written -arred, on the table and in `rhymes`"
 }
 
 test "the sounds of \"come\" are written -umb, on the table and in `rhymes`" with scenarios {
-  with_tool(() => {
-    [trays, round, rhymes] = answers("--table 424 --poker-face", "table\nbake come\nrhymes plum\n")
-      else panic("not three answers")
-    expect trays.contains(
-      "\n  brew come      (br-oo k-umb)     ->  blue plum         (bl-oo pl-umb)\n"
-    )
-    expect round.contains(
-      "\n  brew bum       (br-oo b-umb)     ->  blue plum         (bl-oo pl-umb)\n"
-    )
-    expect rhymes.lines()[..4] == [
+  with_player("--table 424 --poker-face", (edit player) => {
+    expect player.says("table")
+      .contains("\n  brew come      (br-oo k-umb)     ->  blue plum         (bl-oo pl-umb)\n")
+    expect player.says("bake come")
+      .contains("\n  brew bum       (br-oo b-umb)     ->  blue plum         (bl-oo pl-umb)\n")
+    expect player.says("rhymes plum").lines()[..4] == [
       "bum (b-umb)      chum (ch-umb)  dumb (d-umb)",
       "drum (dr-umb)    gum (g-umb)    glum (gl-umb)",
       "hum (h-umb)      come (k-umb)   crumb (kr-umb)",
@@ -236,41 +279,34 @@ test "the sounds of \"come\" are written -umb, on the table and in `rhymes`" wit
 // ---- Refused swaps ----
 
 test "when neither result is a word, the refusal begins with the word typed first" with scenarios {
-  with_tool(() => {
-    expect answers("--table -5", "wink chart\nchart wink\nquit\n") == [
-      `"wink" can't take the opening of "chart": the result isn't in the vocabulary.`,
-      `"chart" can't take the opening of "wink": the result isn't in the vocabulary.`,
-    ]
+  with_player("--table -5", (edit player) => {
+    expect player.says("wink chart") == cant_take("wink", "chart")
+    expect player.says("chart wink") == cant_take("chart", "wink")
   })
 }
 
 test "when one result isn't a word, the refusal begins with its ending's word" with scenarios {
-  with_tool(() => {
-    expect answers("--table 1", "rick dam\ndam rick\nquit\n") == [
-      `"rick" can't take the opening of "dam": the result isn't in the vocabulary.`,
-      `"rick" can't take the opening of "dam": the result isn't in the vocabulary.`,
-    ]
+  with_player("--table 1", (edit player) => {
+    expect player.says("rick dam") == cant_take("rick", "dam")
+    expect player.says("dam rick") == cant_take("rick", "dam")
   })
 }
 
 test "a refusal spells the words as the table does, however they were typed" with scenarios {
-  with_tool(() => {
-    expect answers("--table 59", "SWAP Fail, STUCK\nquit\n")
-      == [`"stuck" can't take the opening of "fail": the result isn't in the vocabulary.`]
+  with_player("--table 59", (edit player) => {
+    expect player.says("SWAP Fail, STUCK") == cant_take("stuck", "fail")
   })
 }
 
 test "a refusal names the words as they stand now, and `rhymes` shows sounds" with scenarios {
-  with_tool(() => {
-    input = "craw treat\ntreat swilled\ntrilled chart\nsweet tail\nrhymes craw\nquit\n"
-    [early, round, late, later, rhymes] = answers("--table 4", input) else panic("not five answers")
-    expect [early, late, later] == [
-      `"craw" can't take the opening of "treat": the result isn't in the vocabulary.`,
-      `"chart" can't take the opening of "trilled": the result isn't in the vocabulary.`,
-      `"tail" can't take the opening of "sweet": the result isn't in the vocabulary.`,
-    ]
-    expect [round] == answers("--table 4", "treat swilled\n")
-    expect rhymes.lines() == [
+  var first_round = ""
+  with_player("--table 4", (edit player) => { first_round = player.says("treat swilled") })
+  with_player("--table 4", (edit player) => {
+    expect player.says("craw treat") == cant_take("craw", "treat")
+    expect player.says("treat swilled") == first_round
+    expect player.says("trilled chart") == cant_take("chart", "trilled")
+    expect player.says("sweet tail") == cant_take("tail", "sweet")
+    expect player.says("rhymes craw").lines() == [
       "draw (dr-aw)  flaw (fl-aw)    jaw (j-aw)",
       "caw (k-aw)    claw (kl-aw)    craw (kr-aw)",
       "law (l-aw)    maw (m-aw)      gnaw (n-aw)",
@@ -283,13 +319,12 @@ test "a refusal names the words as they stand now, and `rhymes` shows sounds" wi
 
 test "a repeated table, a shared opening and a missing word each have their own refusal"
     with scenarios {
-  with_tool(() => {
-    input = "treat swilled\nbraised hash\ndosed dosed\ntreat tail\nquit\n"
-    expect answers("--table 4 --poker-face", input)[1..] == [
-      "That would repeat an earlier table.",
-      "Those open with the same sound, so the table wouldn't change.",
-      `There's no "treat" on the table.`,
-    ]
+  with_player("--table 4 --poker-face", (edit player) => {
+    player.plays("treat swilled")
+    expect player.says("braised hash") == "That would repeat an earlier table."
+    expect player.says("dosed dosed")
+      == "Those open with the same sound, so the table wouldn't change."
+    expect player.says("treat tail") == `There's no "treat" on the table.`
   })
 }
 
@@ -297,7 +332,8 @@ test "a repeated table, a shared opening and a missing word each have their own 
 
 test "the verdict is followed by a prompt, and then quit or the input's end" with scenarios {
   with_tool(() => {
-    run = run_command("--table 29", input: short_loss + each("", "quit\nhelp\n"))
+    input = split_swaps(short_loss).join("\n") + each("\n", "\nquit\nhelp\n")
+    run = run_command("--table 29", input: input)
     expect run.exit_code == 0
     expect run.stdout.lines().last_items(4) == [
       "Service is over. Served: you 1, Gaston 2.",
@@ -309,22 +345,24 @@ test "the verdict is followed by a prompt, and then quit or the input's end" wit
 }
 
 test "a duel that's over can be looked at and reviewed, but not played" with scenarios {
-  with_tool(() => {
-    input = short_loss + "hot cake\nswap hot cake\nswaps\nhint\ntable\n\nreview\n"
-    said = answers("--table 29", input)
-    ending = """
-      Service is over. Served: you 1, Gaston 2.
-      Gaston wins. "Let me sew you to your sheet," he purrs.
-      """
-    expect said[3..7].all(answer => answer == "The duel is over.")
-    expect said[7] == ending and said[8] == ending
-    expect said[9].lines() == [
-      "The chef goes over your swaps:",
-      "  1. lazed bride: open",
-      "  2. saw rack: losing",
-      "    A slip! Better (open): loop cashed, rack smash",
-      "  3. sack snail: losing",
-    ]
+  ending = """
+    Service is over. Served: you 1, Gaston 2.
+    Gaston wins. "Let me sew you to your sheet," he purrs.
+    """
+  with_player("--table 29", (edit player) => {
+    player.plays(short_loss)
+    for line in ["hot cake", "swap hot cake", "swaps", "hint"] {
+      expect player.says(line) == "The duel is over."
+    }
+
+    expect player.says("table") == ending
+    expect player.says("") == ending
+    expect player.says("review") == review_of([
+      "1. lazed bride: open",
+      "2. saw rack: losing",
+      "  A slip! Better (open): loop cashed, rack smash",
+      "3. sack snail: losing",
+    ])
   })
 }
 
