@@ -369,65 +369,69 @@ test "a duel that's over can be looked at and reviewed, but not played" with sce
 // ---- Reviews ----
 
 test "a review during a duel writes each swap as `swaps` had it" with scenarios {
-  with_tool(() => {
-    input = "review\nsnout tail\nslack blow\nhash dosed\ncraw slash\nreview\n"
-    [early, _, _, _, _, late] = answers("--table 4", input) else panic("not six answers")
-    expect early == "You haven't swapped yet."
-    expect late.lines() == [
-      "The chef goes over your swaps:",
-      "  1. tail snout: open",
-      "  2. slack blow: open",
-      "  3. hash dosed: open",
-      "  4. craw slash: open",
-      "    A slip! Better (winning): teat swilled",
-    ]
+  with_player("--table 4", (edit player) => {
+    expect player.says("review") == "You haven't swapped yet."
+    player.plays("snout tail, slack blow, hash dosed, craw slash")
+    expect player.says("review") == review_of([
+      "1. tail snout: open",
+      "2. slack blow: open",
+      "3. hash dosed: open",
+      "4. craw slash: open",
+      "  A slip! Better (winning): teat swilled",
+    ])
   })
 }
 
 test "a slip's line has every swap with the best grade, in order" with scenarios {
-  with_tool(() => {
-    said = answers("--table 10", "boast topped\ncoiled bopped\nstead rock\nreview\n")
-    expect said[3].lines()[3..] == [
-      "  3. stead rock: losing",
-      "    A slip! Better (open): stead won, stead drought, chipped tried, chipped rock, "
+  with_player("--table 10", (edit player) => {
+    player.plays("boast topped, coiled bopped, stead rock")
+    expect player.says("review") == review_of([
+      "1. boast topped: open",
+      "2. coiled bopped: open",
+      "3. stead rock: losing",
+      "  A slip! Better (open): stead won, stead drought, chipped tried, chipped rock, "
         + "toast bite, toast copped, tried bite, tried drought, won rock, bite copped",
-    ]
+    ])
   })
 }
 
 test "closing time counts in a review, and with no slip `retry` goes to round 1" with scenarios {
-  with_tool(() => {
-    swaps = """
-      won billed, done bum, keen lick, thorn bum, lipped drake, dripped willed, won born,
-      dipped lime, keen lake, dean lipped, hate lake, bean won, chick lime, hick thigh, keen lake,
-      wick thorn, dipped won, hate lick, wean late, weight done
-      """.split(',')
-      .map(swap => "{swap.trim()}")
-    input = swaps.join("\n") + "\nreview\nretry 20\nweight done\nretry\n"
-    said = answers("--table 33 --poker-face", input)
-    expect said[20].lines().size == 21
-    for at, line in said[20].lines()[1..] {
-      expect line == "  {at + 1}. {swaps[at]}: {if at < 17 { "open" } else { "losing" }}"
+  first_nineteen = """
+    won billed, done bum, keen lick, thorn bum, lipped drake, dripped willed, won born,
+    dipped lime, keen lake, dean lipped, hate lake, bean won, chick lime, hick thigh, keen lake,
+    wick thorn, dipped won, hate lick, wean late
+    """
+  with_player("--table 33 --poker-face", (edit player) => {
+    player.plays(first_nineteen)
+    ending = player.says("weight done")
+    expect ending.contains("The kitchen is closing.")
+
+    review = player.says("review").lines()
+    expect review.size == 21
+    for at, swap in split_swaps("{first_nineteen}, weight done") {
+      round = at + 1
+      expect review[round] == "  {round}. {swap}: {if round <= 17 { "open" } else { "losing" }}"
     }
 
-    expect said[21].starts_with("Back to round 20.\nRound 20 of 20. Served: you 0, Gaston 1.\n")
-    expect said[22] == said[19] and said[22].contains("The kitchen is closing.")
-    expect said[23].starts_with("Back to round 1.\n")
+    expect player.says("retry 20")
+      .starts_with("Back to round 20.\nRound 20 of 20. Served: you 0, Gaston 1.\n")
+    expect player.says("weight done") == ending
+    expect player.says("retry").starts_with("Back to round 1.\n")
   })
 }
 
 // test/long_reviews.py times this one.
 test "a long duel of unpunished slips has its grades and its better swaps" with scenarios {
   set_time_limit(120s)
-  with_tool(() => {
-    swaps = """
-      line wed, tram led, dripped rye, ripped weight, rye drip, wide dram, wham lie, lied dripped,
-      drip doubt, dyed tread, roast dare, lipped pear, dram why, rate pear, lied drought,
-      dripped why, pate rip, dram lout, wham rare, lied dripped
-      """.split(',')
-      .map(swap => "{swap.trim()}")
-    review = answers("--table 32547 --level trainee", swaps.join("\n") + "\nreview\n")[20].lines()
-    for at, swap in swaps {
+  swaps = """
+    line wed, tram led, dripped rye, ripped weight, rye drip, wide dram, wham lie, lied dripped,
+    drip doubt, dyed tread, roast dare, lipped pear, dram why, rate pear, lied drought,
+    dripped why, pate rip, dram lout, wham rare, lied dripped
+    """
+  with_player("--table 32547 --level trainee", (edit player) => {
+    player.plays(swaps)
+    review = player.says("review").lines()
+    for at, swap in split_swaps(swaps) {
       grade = if [1, 4, 9, 12].has(at + 1) { "open" } else { "losing" }
       expect review.has("  {at + 1}. {swap}: {grade}")
     }
@@ -441,50 +445,56 @@ test "a long duel of unpunished slips has its grades and its better swaps" with 
 // ---- Retries ----
 
 test "a missed win can be retried, and won by the hints" with scenarios {
-  with_tool(() => {
-    lost = "snout tail\nslack blow\nhash dosed\ncraw slash\ncrash dough\nheat slow\nsleet hash\n"
-    retried = "review\nretry 4\nhint\nteat swilled\nhint\ntilled chart\n"
-    [review, retry, hint, _, last_hint, end] =
-      answers("--table 4 --poker-face", lost + retried)[7..] else panic("not six answers")
-    expect review.lines()[4..] == [
-      "  4. craw slash: open",
-      "    A slip! Better (winning): teat swilled",
-      "  5. crash dough: open",
-      "  6. heat slow: open",
-      "  7. sleet hash: losing",
-      "    A slip! Better (open): reamed dough",
-    ]
-    expect retry.starts_with("Back to round 4.\nRound 4 of 20. Served: you 1, Gaston 1.\n")
-    expect hint.contains("chain:\n  you: teat swilled -> sweet tilled\n")
-    expect last_hint.contains("chain:\n  you: tilled chart -> chilled tart")
-    expect end.contains("\nService is over. Served: you 2, Gaston 1.\nYou win!")
+  with_player("--table 4 --poker-face", (edit player) => {
+    player.plays(
+      "snout tail, slack blow, hash dosed, craw slash, crash dough, heat slow, sleet hash"
+    )
+    expect player.says("review") == review_of([
+      "1. tail snout: open",
+      "2. slack blow: open",
+      "3. hash dosed: open",
+      "4. craw slash: open",
+      "  A slip! Better (winning): teat swilled",
+      "5. crash dough: open",
+      "6. heat slow: open",
+      "7. sleet hash: losing",
+      "  A slip! Better (open): reamed dough",
+    ])
+    expect player.says("retry 4")
+      .starts_with("Back to round 4.\nRound 4 of 20. Served: you 1, Gaston 1.\n")
+    expect player.says("hint").contains("chain:\n  you: teat swilled -> sweet tilled\n")
+    player.plays("teat swilled")
+    expect player.says("hint").contains("chain:\n  you: tilled chart -> chilled tart")
+    expect player.says("tilled chart")
+      .contains("\nService is over. Served: you 2, Gaston 1.\nYou win!")
   })
 }
 
 test "a retry's review has the rounds that were kept, and then its own" with scenarios {
-  with_tool(() => {
-    lost = "dreamed crepe\nwean lorn\nleech poop\nreamed crypt\nkeen loop\nlake stout\n"
-    said =
-      answers("--table 5 --poker-face", lost + "review\nretry\nscene coop\nlair wean\nreview\n")
-    kept: List<Str> = [
-      "1. dreamed crepe: open",
-      "2. wean lorn: open",
-      "3. leech poop: open",
-      "4. reamed crypt: open",
-      "5. keen loop: open",
-    ]
-    expect said[6]
+  kept: List<Str> = [
+    "1. dreamed crepe: open",
+    "2. wean lorn: open",
+    "3. leech poop: open",
+    "4. reamed crypt: open",
+    "5. keen loop: open",
+  ]
+  with_player("--table 5 --poker-face", (edit player) => {
+    player.plays("dreamed crepe, wean lorn, leech poop, reamed crypt, keen loop, lake stout")
+    expect player.says("review")
       == review_of(kept + ["6. lake stout: losing", "  A slip! Better (winning): scene coop"])
-    expect said[7].starts_with("Back to round 6.\n")
-    expect said[10] == review_of(kept + ["6. scene coop: winning", "7. lair wean: winning"])
+    expect player.says("retry").starts_with("Back to round 6.\n")
+    player.plays("scene coop, lair wean")
+    expect player.says("review")
+      == review_of(kept + ["6. scene coop: winning", "7. lair wean: winning"])
   })
 }
 
 test "a retry's hint is the best chain of six" with scenarios {
-  with_tool(() => {
-    said = answers("--table 10", "boast topped\ncoiled bopped\nstead rock\nretry\nreview\nhint\n")
-    expect said[4] == review_of(["1. boast topped: open", "2. coiled bopped: open"])
-    expect said[5].lines().filter(line => line.contains(" -> ")) == [
+  with_player("--table 10", (edit player) => {
+    player.plays("boast topped, coiled bopped, stead rock")
+    expect player.says("retry").starts_with("Back to round 3.\n")
+    expect player.says("review") == review_of(["1. boast topped: open", "2. coiled bopped: open"])
+    expect player.says("hint").lines().filter(line => line.contains(" -> ")) == [
       "  you: stead won -> wed stun",
       "  Gaston: wed bite -> bed white",
       "  you: tried white -> wide trite",
@@ -496,27 +506,29 @@ test "a retry's hint is the best chain of six" with scenarios {
 }
 
 test "a retry keeps the tables before its round, and forgets the rest" with scenarios {
-  with_tool(() => {
-    rest = "crow deemed\nchide pip\n"
-    input =
-      "brake roiled\n{rest}retry 2\ngreen lout\nretry 1\n{rest}retry 1\nreview\nbrake roiled\n"
-    said = answers("--table 22", input)
-    expect said[3].starts_with("Back to round 2.\nRound 2 of 20. Served: you 0, Gaston 0.\n")
-    expect said[4] == "That would repeat an earlier table."
-    expect said[5] == "Finish this duel first."
-    expect said[6..8] == said[1..3]
-    expect said[8].starts_with("Back to round 1.\n")
-    expect said[9] == "You haven't swapped yet."
-    expect said[10] == said[0]
+  with_player("--table 22", (edit player) => {
+    first_round = player.says("brake roiled")
+    second_round = player.says("crow deemed")
+    last_round = player.says("chide pip")
+
+    expect player.says("retry 2")
+      .starts_with("Back to round 2.\nRound 2 of 20. Served: you 0, Gaston 0.\n")
+    expect player.says("green lout") == "That would repeat an earlier table."
+    expect player.says("retry 1") == "Finish this duel first."
+    expect player.says("crow deemed") == second_round
+    expect player.says("chide pip") == last_round
+
+    expect player.says("retry 1").starts_with("Back to round 1.\n")
+    expect player.says("review") == "You haven't swapped yet."
+    expect player.says("brake roiled") == first_round
   })
 }
 
 test "`retry` alone goes to the last of several slips" with scenarios {
-  with_tool(() => {
-    lost = "wear pine\nraked fed\nchew blare\npoo bloop\nblare poop\npear black\n"
-    retried = "review\nretry\npear black\nretry 3\nreview\n"
-    said = answers("--table 6 --level trainee --poker-face", lost + retried)
-    expect said[6] == review_of([
+  with_player("--table 6 --level trainee --poker-face", (edit player) => {
+    player.plays("wear pine, raked fed, chew blare, poo bloop, blare poop")
+    last_round = player.says("pear black")
+    expect player.says("review") == review_of([
       "1. wear pine: open",
       "2. raked fed: open",
       "3. chew blare: losing",
@@ -527,32 +539,35 @@ test "`retry` alone goes to the last of several slips" with scenarios {
       "6. pear black: losing",
       "  A slip! Better (open): chew sum",
     ])
-    expect said[7].starts_with("Back to round 6.\n") and said[8] == said[5]
-    expect said[10] == review_of(["1. wear pine: open", "2. raked fed: open"])
+    expect player.says("retry").starts_with("Back to round 6.\n")
+    expect player.says("pear black") == last_round
+    expect player.says("retry 3").starts_with("Back to round 3.\n")
+    expect player.says("review") == review_of(["1. wear pine: open", "2. raked fed: open"])
   })
 }
 
 test "the maitre is the maitre in a retry too" with scenarios {
-  with_tool(() => {
-    lost = "killed chew\ndam roe\ngee goose\nbroiled boo\nchilled cap\n"
-    said = answers("--table 11 --level maitre", lost + "review\nretry\nbroiled boo\n")
-    expect said[5].lines()[4..] == [
+  with_player("--table 11 --level maitre", (edit player) => {
+    player.plays("killed chew, dam roe, gee goose")
+    fourth_round = player.says("broiled boo")
+    player.plays("chilled cap")
+    expect player.says("review").lines()[4..] == [
       "  4. broiled boo: losing",
       "    A slip! Better (open): chilled cap, chilled boo, ghee polled, ghee cap, ghee boo, "
         + "ghee juice, polled boo, ram dough, ram cap, dough boo",
       "  5. chilled cap: losing",
     ]
-    expect said[6].starts_with("Back to round 4.\n") and said[7] == said[3]
+    expect player.says("retry").starts_with("Back to round 4.\n")
+    expect player.says("broiled boo") == fourth_round
   })
 }
 
 test "a table that's lost from the start has no slip to retry" with scenarios {
-  with_tool(() => {
-    input = "watt hock\nwok crypt\ncrock stab\nreview\nretry\n"
-    said = answers("--table 143358 --level maitre --poker-face", input)
-    expect said[3]
+  with_player("--table 143358 --level maitre --poker-face", (edit player) => {
+    player.plays("watt hock, wok crypt, crock stab")
+    expect player.says("review")
       == review_of(["1. watt hock: losing", "2. wok crypt: losing", "3. crock stab: losing"])
-    expect said[4].starts_with("Back to round 1.\n")
+    expect player.says("retry").starts_with("Back to round 1.\n")
   })
 }
 
