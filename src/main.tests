@@ -1,5 +1,6 @@
 // These tests run the real main on a simulated machine.
 import server/scenarios { HostProcess, becomes_true, run_command, start_command }
+import ./answers { agreed, cant_take, declined, needs_equal_scores }
 import ./tables { split_swaps }
 
 fn with_tool(scene: fn()) { scenarios.run(main, autostart: false, scene) }
@@ -48,32 +49,8 @@ fn with_player(arguments: Str, scene: fn(edit Player)) {
   })
 }
 
-// Returns what's printed in answer to each line, without the prompts.
-fn answers(arguments: Str, input: Str) -> List<Text> {
-  run = run_command(arguments, input: input)
-  expect run.exit_code == 0
-  prompt = "\nYour swap? (two words, or help)\n"
-  output = run.stdout.replace("\nWhat now? (review, retry, or quit)\n", prompt)
-  printed = output.split_text(prompt).list()
-  expect printed.last() == "You hang up your apron. Nood gight!\n"
-  printed[1..printed.size - 1].map(answer => "{answer}")
-}
-
 // Returns the text of a review with these lines.
 fn review_of(lines: [Str]) -> Text { "The chef goes over your swaps:\n  " + lines.join("\n  ") }
-
-fn agreed(dishes_each: Int) -> Text {
-  "You agree to stop. Served: you {dishes_each}, Gaston {dishes_each}.\n"
-    + "It's a draw. You hake shands, and split the tips."
-}
-
-fn cant_take(taker: Str, giver: Str) -> Text {
-  "\"{taker}\" can't take the opening of \"{giver}\": the result isn't in the vocabulary."
-}
-
-const declined = "Gaston shakes his head. Play on."
-
-const needs_equal_scores = "Gaston shakes his head. A draw needs equal scores. Play on."
 
 // Loses at table 29 in three rounds.
 const short_loss = "lazed bride, saw rack, sack snail"
@@ -574,115 +551,145 @@ test "a table that's lost from the start has no slip to retry" with scenarios {
 // ---- Draws ----
 
 test "`draw` is an offer only when it's the whole line" with scenarios {
-  with_tool(() => {
-    said = answers("--table 46 --poker-face", "draw\ndraw slake\nstarred chuffed\ndraw now\nDRAW\n")
-    expect said[0] == declined
-    expect said[1].starts_with("\nYou swap draw slake -> slaw drake.\n")
-    expect said[3..] == [`There's no "draw" on the table.`, agreed(1)]
+  with_player("--table 46 --poker-face", (edit player) => {
+    expect player.says("draw") == declined
+    expect player.says("draw slake").starts_with("\nYou swap draw slake -> slaw drake.\n")
+    player.plays("starred chuffed")
+    expect player.says("draw now") == `There's no "draw" on the table.`
+    expect player.says("DRAW") == agreed(1)
   })
 }
 
 test "after an agreed draw all is as after any duel, and the offer has no round" with scenarios {
-  with_tool(() => {
-    drawn = "draw slake\nstarred chuffed\ndraw\n"
-    rest = "table\n\ndraw\nswaps\nhint\nhot cake\nreview\nretry 3\nretry 2\nstarred chuffed\ndraw\n"
-    said = answers("--table 46 --poker-face", drawn + rest)
-    expect said[2..5].all(answer => answer == agreed(1))
-    expect said[5..9].all(answer => answer == "The duel is over.")
-    expect said[9] == review_of(["1. draw slake: open", "2. starred chuffed: open"])
-    expect said[10] == "Pick a round from 1 to 2."
-    expect said[11].starts_with("Back to round 2.\nRound 2 of 20. Served: you 0, Gaston 0.\n")
-    expect said[12..] == said[1..3]
+  with_player("--table 46 --poker-face", (edit player) => {
+    player.plays("draw slake")
+    second_round = player.says("starred chuffed")
+    for line in ["draw", "table", ""] { expect player.says(line) == agreed(1) }
+    for line in ["draw", "swaps", "hint", "hot cake"] {
+      expect player.says(line) == "The duel is over."
+    }
+
+    expect player.says("review") == review_of(["1. draw slake: open", "2. starred chuffed: open"])
+    expect player.says("retry 3") == "Pick a round from 1 to 2."
+    expect player.says("retry 2")
+      .starts_with("Back to round 2.\nRound 2 of 20. Served: you 0, Gaston 0.\n")
+    expect player.says("starred chuffed") == second_round
+    expect player.says("draw") == agreed(1)
   })
 }
 
 test "a win that I gave up for a draw is still there in a retry" with scenarios {
-  with_tool(() => {
-    input = "wheat mare\nchum bard\ndraw\nreview\nretry 2\nchum bard\nhint\n"
-    said = answers("--table 123 --poker-face", input)
-    expect said[2] == agreed(1)
-    expect said[3] == review_of(["1. wheat mare: open", "2. chum bard: open"])
-    expect said[5] == said[1]
-    expect said[6].contains("  you: bum plight -> plum bite (raw plum for you)\n")
+  with_player("--table 123 --poker-face", (edit player) => {
+    player.plays("wheat mare")
+    second_round = player.says("chum bard")
+    expect player.says("draw") == agreed(1)
+    expect player.says("review") == review_of(["1. wheat mare: open", "2. chum bard: open"])
+    expect player.says("retry 2").starts_with("Back to round 2.\n")
+    expect player.says("chum bard") == second_round
+    expect player.says("hint").contains("  you: bum plight -> plum bite (raw plum for you)\n")
   })
 }
 
 test "the stalled duel at table 7 can be drawn in round 5, or as late as round 20" with scenarios {
-  with_tool(() => {
-    swaps = """
-      bale treat, trout snap, rink stuffed, glide braised, stink pale, pied free, fry pea,
-      brink rail, rink stuffed, frail pied, pale brie, dyed fry, rink stuffed, frail bride,
-      fry pea, stale pie, pale dipped, brink pied, pale dye
-      """.split(',')
-      .map(swap => "{swap.trim()}\n")
-    rest = "draw\nretry 20\nretry 19\npale dye\nstink pale\ndraw\ntable\nretry 5\ndraw\n"
-    said = answers("--table 7 --poker-face", swaps.join("") + rest)[19..]
-    expect said[..2] == [agreed(1), "Pick a round from 1 to 19."]
-    expect said[5] == "The duel is over."
-    expect said[6].starts_with("The kitchen is closing. Served: you 1, Gaston 1.\n")
-    expect said[7].starts_with("Back to round 5.\n") and said[8] == agreed(1)
+  first_nineteen = """
+    bale treat, trout snap, rink stuffed, glide braised, stink pale, pied free, fry pea,
+    brink rail, rink stuffed, frail pied, pale brie, dyed fry, rink stuffed, frail bride,
+    fry pea, stale pie, pale dipped, brink pied, pale dye
+    """
+  with_player("--table 7 --poker-face", (edit player) => {
+    player.plays(first_nineteen)
+    expect player.says("draw") == agreed(1)
+    expect player.says("retry 20") == "Pick a round from 1 to 19."
+
+    expect player.says("retry 19").starts_with("Back to round 19.\n")
+    player.plays("pale dye, stink pale")
+    expect player.says("draw") == "The duel is over."
+    expect player.says("table").starts_with("The kitchen is closing. Served: you 1, Gaston 1.\n")
+
+    expect player.says("retry 5").starts_with("Back to round 5.\n")
+    expect player.says("draw") == agreed(1)
   })
 }
 
 test "a draw is declined in a retry's round 1 too" with scenarios {
-  with_tool(() => {
-    said = answers("--table 129", "fight link\ndraw\nretry 1 2\nretry\ndraw\n")
-    expect said[2].starts_with("Type two words from the table, or one of these:\n")
-    expect said[3].starts_with("Back to round 1.\n") and said[4] == declined
+  with_player("--table 129", (edit player) => {
+    player.plays("fight link")
+    expect player.says("draw") == agreed(0)
+    expect player.says("retry 1 2").starts_with("Type two words from the table, or one of these:\n")
+    expect player.says("retry").starts_with("Back to round 1.\n")
+    expect player.says("draw") == declined
   })
 }
 
 test "the trainee declines a draw when he can win with his next swap" with scenarios {
-  with_tool(() => {
-    input = "ram honey\nham wake\ndraw\nretry 2\nham wake\nkite lamb\ndraw\n"
-    said = answers("--table 88 --level trainee", input)
-    expect said[2] == agreed(1) and said[6] == declined
+  with_player("--table 88 --level trainee", (edit player) => {
+    player.plays("ram honey, ham wake")
+    expect player.says("draw") == agreed(1)
+    expect player.says("retry 2").starts_with("Back to round 2.\n")
+    player.plays("ham wake, kite lamb")
+    expect player.says("draw") == declined
   })
 }
 
 test "the waiter declines a draw that the trainee accepts, and play goes on" with scenarios {
-  with_tool(() => {
-    (opening, rest) = ("ram honey\nham wake\n", "review\ntable\nkite lamb\n")
-    said = answers("--table 88 --poker-face", "{opening}draw\ndraw\n{rest}")
-    expect said[2] == declined and said[3] == declined
-    expect said[4..] == answers("--table 88 --poker-face", opening + rest)[2..]
+  later_lines: List<Str> = ["review", "table", "kite lamb"]
+  var without_offers = List<Text>()
+  with_player("--table 88 --poker-face", (edit player) => {
+    player.plays("ram honey, ham wake")
+    without_offers = later_lines.map(line => player.says(line))
+  })
+
+  with_player("--table 88 --poker-face", (edit player) => {
+    player.plays("ram honey, ham wake")
+    expect player.says("draw") == declined
+    expect player.says("draw") == declined
+    expect later_lines.map(line => player.says(line)) == without_offers
   })
 }
 
 test "the maitre declines a draw that the waiter accepts, poker face or not" with scenarios {
   arguments = "--table 129" + each("", " --poker-face")
-  with_tool(() => {
-    expect answers(arguments, "fight link\ndraw\n")[1] == agreed(0)
-    expect answers("{arguments} --level maitre", "fight link\ndraw\nretry\n")[1..]
-      == [declined, "Finish this duel first."]
+  with_player(arguments, (edit player) => {
+    player.plays("fight link")
+    expect player.says("draw") == agreed(0)
+  })
+
+  with_player("{arguments} --level maitre", (edit player) => {
+    player.plays("fight link")
+    expect player.says("draw") == declined
+    expect player.says("retry") == "Finish this duel first."
   })
 }
 
 test "when Gaston leads and sees no win, he says that a draw needs equal scores" with scenarios {
-  with_tool(() => {
-    input = "draw\ncrypt streamed\nstripped poodle\ndraw\nDRAW\ntable\nreview\n"
-    said = answers("--table 49 --poker-face", input)
-    expect said[0] == declined and said[3..5] == [needs_equal_scores, needs_equal_scores]
-    expect said[5].starts_with("Round 3 of 20. Served: you 0, Gaston 1.\n")
-    expect said[6] == review_of(["1. crypt streamed: open", "2. stripped poodle: open"])
+  with_player("--table 49 --poker-face", (edit player) => {
+    expect player.says("draw") == declined
+    player.plays("crypt streamed, stripped poodle")
+    expect player.says("draw") == needs_equal_scores
+    expect player.says("DRAW") == needs_equal_scores
+    expect player.says("table").starts_with("Round 3 of 20. Served: you 0, Gaston 1.\n")
+    expect player.says("review")
+      == review_of(["1. crypt streamed: open", "2. stripped poodle: open"])
   })
 }
 
 test "when I lead, Gaston says that a draw needs equal scores" with scenarios {
-  with_tool(() => {
-    input = "ruck deign\nnude raw\ndude bread\ndead stuck\nbrake stead\ndraw\nhint\n"
-    said = answers("--table 50 --poker-face", input)
-    expect said[4].contains("Served: you 1, Gaston 0.") and said[5] == needs_equal_scores
-    expect said[6].contains("chain:\n  you: bread roiled -> red broiled\n")
+  with_player("--table 50 --poker-face", (edit player) => {
+    player.plays("ruck deign, nude raw, dude bread, dead stuck")
+    expect player.says("brake stead").contains("Served: you 1, Gaston 0.")
+    expect player.says("draw") == needs_equal_scores
+    expect player.says("hint").contains("chain:\n  you: bread roiled -> red broiled\n")
   })
 }
 
 test "a lead is Gaston's reason to decline even if he sees a win, and in a retry" with scenarios {
-  with_tool(() => {
-    input = "lazed bride\nsaw rack\ndraw\nsack snail\ndraw\nretry 2\ndraw\nretry\n"
-    [_, _, doomed, _, over, _, retried, last] =
-      answers("--table 29 --poker-face", input) else panic("not eight answers")
-    expect [doomed, over, retried, last]
-      == [needs_equal_scores, "The duel is over.", needs_equal_scores, "Finish this duel first."]
+  with_player("--table 29 --poker-face", (edit player) => {
+    player.plays("lazed bride, saw rack")
+    expect player.says("draw") == needs_equal_scores
+    player.plays("sack snail")
+    expect player.says("draw") == "The duel is over."
+    expect player.says("retry 2").starts_with("Back to round 2.\n")
+    expect player.says("draw") == needs_equal_scores
+    expect player.says("retry") == "Finish this duel first."
   })
 }

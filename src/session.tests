@@ -1,3 +1,4 @@
+import ./answers { agreed, cant_take, declined, needs_equal_scores }
 import ./deal { deal }
 import ./tables {
   can_force_win, dishes_of, picked, play, play_swap, quiet_duel, quiet_swap, sample_table,
@@ -18,6 +19,8 @@ fn sitting_at(duel: Game, rival: Rival) -> Session {
 
   Session { duel, rival, rounds }
 }
+
+fn with_prompt(answer: Str) -> Text { "{answer}\nYour swap? (two words, or help)\n" }
 
 fn line_for(duel: Game, swap: Swap) -> Text {
   "{duel.menu[swap.first].spelling()} {duel.menu[swap.second].spelling()}"
@@ -147,7 +150,7 @@ test "the swaps and menus that are printed are those that are played" (seed: u16
 
 test "a refused swap is explained, and costs no turn" {
   (line, reason) = each(
-    ("hake buck", `"buck" can't take the opening of "hake": the result isn't in the vocabulary.`),
+    ("hake buck", cant_take("buck", "hake")),
     ("cot keen", "Those open with the same sound, so the table wouldn't change."),
     ("cot cot", "Those open with the same sound, so the table wouldn't change."),
     ("cot soup", "There's no \"soup\" on the table."),
@@ -166,8 +169,7 @@ fn no_word_refusal(duel: Game, swap: Swap) -> Text? {
     not vocabulary.Word { opening: lent.opening, ending: kept.ending }.is_listed()
   })
 
-  "\"{named.spelling()}\" can't take the opening of \"{other.spelling()}\": "
-    + "the result isn't in the vocabulary.\n"
+  cant_take(named.spelling(), other.spelling())
 }
 
 test "any swap that makes no word is refused by naming its two words" (seed: Int, picks: [u8]) {
@@ -179,7 +181,7 @@ test "any swap that makes no word is refused by naming its two words" (seed: Int
       for second in 0..game.word_count {
         swap = Swap { first, second }
         expected = no_word_refusal(before.duel, swap) else continue
-        expect sitting.respond(line_for(before.duel, swap)) == expected + swap_prompt
+        expect sitting.respond(line_for(before.duel, swap)) == with_prompt(expected)
         expect sitting == before
       }
     }
@@ -392,14 +394,9 @@ test "`hint` looks six swaps ahead in a retry, even from round 1" {
   expect sitting.respond("hint").lines().count(line => line.contains(" -> ")) == 6
 }
 
-const declined = "Gaston shakes his head. Play on.\nYour swap? (two words, or help)\n"
-
-const needs_equal_scores = "Gaston shakes his head. A draw needs equal scores. Play on.\n"
-  + "Your swap? (two words, or help)\n"
-
 test "a draw is declined in round 1, and that changes nothing" {
   var sitting = sample()
-  expect sitting.respond("draw") == declined and sitting == sample()
+  expect sitting.respond("draw") == with_prompt(declined) and sitting == sample()
 }
 
 test "a draw is declined while either waiter leads, though Gaston sees no win" {
@@ -411,7 +408,7 @@ test "a draw is declined while either waiter leads, though Gaston sees no win" {
 
   var sitting = sitting_at(duel, Rival { level: :waiter })
   before = copy sitting
-  expect sitting.respond("draw") == needs_equal_scores and sitting == before
+  expect sitting.respond("draw") == with_prompt(needs_equal_scores) and sitting == before
 }
 
 test "a draw is agreed even if I could have forced a win" {
@@ -437,15 +434,11 @@ fn check_offer(before: Session) {
   var sitting = copy before
   answer = sitting.respond("draw")
   if mine != his {
-    expect answer == needs_equal_scores and sitting == before
+    expect answer == with_prompt(needs_equal_scores) and sitting == before
   } else if before.rounds.is_empty() or sees_win {
-    expect answer == declined and sitting == before
+    expect answer == with_prompt(declined) and sitting == before
   } else {
-    expect answer.lines() == [
-      "You agree to stop. Served: you {mine}, Gaston {his}.",
-      "It's a draw. You hake shands, and split the tips.",
-      "What now? (review, retry, or quit)",
-    ]
+    expect answer == "{agreed(mine)}\nWhat now? (review, retry, or quit)\n"
     expect sitting.rounds == before.rounds
   }
 }

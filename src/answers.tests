@@ -1,0 +1,15 @@
+// Answers that several tests expect, without the prompt that follows each. They're written out
+// here, and not taken from narration.stet, so that a slip in its wording fails a test.
+
+pub fn agreed(dishes_each: Int) -> Text {
+  "You agree to stop. Served: you {dishes_each}, Gaston {dishes_each}.\n"
+    + "It's a draw. You hake shands, and split the tips."
+}
+
+pub const declined = "Gaston shakes his head. Play on."
+
+pub const needs_equal_scores = "Gaston shakes his head. A draw needs equal scores. Play on."
+
+pub fn cant_take(taker: Str, giver: Str) -> Text {
+  "\"{taker}\" can't take the opening of \"{giver}\": the result isn't in the vocabulary."
+}
