@@ -63,8 +63,15 @@ test "--help lists the options, and starts no duel" with scenarios {
   with_tool(() => {
     help = run_command(each("--help", "-h", "--table 4 --help"))
     expect help.exit_code == 0 and help.stderr == ""
-    expect help.stdout.lines().map(line => line.words().first() else "")
-      == ["usage:", "A", "--level", "--poker-face", "--table", "-h,"]
+    expect help.stdout.lines() == [
+      "usage: waiters [options]",
+      "A word duel: swap opening sounds to turn a rival waiter's dishes into your diners' orders.",
+      "  --level NAME  how far ahead Gaston looks: 1, 3 or 5 swaps "
+        + "(one of trainee, waiter, maitre) (waiter by default)",
+      "  --poker-face  Gaston keeps the chain that he has in mind to himself",
+      "  --table N     play table number N, and not a random one",
+      "  -h, --help",
+    ]
   })
 }
 
@@ -79,6 +86,15 @@ test "a wrong option is explained on standard error" with scenarios {
     wrong = run_command("--table x")
     expect wrong.stderr == "waiters: --table has to be an integer (see --help)\n"
     expect wrong.stdout == ""
+  })
+}
+
+test "a wrong level is answered with the right ones" with scenarios {
+  with_tool(() => {
+    wrong = run_command("--level chef")
+    expect wrong.exit_code == 2 and wrong.stdout == ""
+    expect wrong.stderr
+      == "waiters: --level has to be one of trainee, waiter, maitre (see --help)\n"
   })
 }
 
@@ -207,6 +223,41 @@ test "table 4 plays as README.md shows" with scenarios {
   })
 }
 
+test "`swaps` lists the swaps that are allowed now, and marks a capture" with scenarios {
+  with_player("--table 7 --poker-face", (edit player) => {
+    player.plays("rink stout")
+    expect player.says("swaps").lines() == [
+      "  stink roughed -> rink stuffed (stuffed wrap for Gaston)",
+      "  bale dye -> dale buy",
+      "  bale treat -> trail beet",
+      "  bale snout -> snail bout",
+      "  bale free -> frail bee",
+      "  bale roughed -> rail buffed",
+      "  glide braised -> bride glazed",
+      "  glide free -> fried glee",
+      "  dye pipped -> pie dipped",
+      "  braised free -> phrased brie",
+      "  treat pipped -> peat tripped",
+      "  paw roughed -> raw puffed",
+      "  snout pipped -> pout snipped",
+      "  snout roughed -> rout snuffed",
+      "  pipped roughed -> ripped puffed",
+    ]
+  })
+}
+
+test "odd lines get the help, the list of commands or a harmless quotation" with scenarios {
+  with_player("--table 4", (edit player) => {
+    expect player.says("?") == player.says("help")
+    expect player.says("rhymes orange")
+      == `"orange" isn't in the vocabulary, or is spelled another way there.`
+    expect player.says("RHYMES, Pair")
+      == `"pair" isn't in the vocabulary, or is spelled another way there.`
+    expect player.says("treat").starts_with("Type two words from the table, or one of these:\n")
+    expect player.says("\u{1b}c craw") == "There's no \"\u{fffd}c\" on the table."
+  })
+}
+
 test "each list of the commands has `review`, `retry` and `draw` above `table`" with scenarios {
   with_tool(() => {
     listed = """
@@ -305,7 +356,102 @@ test "a repeated table, a shared opening and a missing word each have their own 
   })
 }
 
+test "a dish that I give to Gaston is served, and its words can't be swapped" with scenarios {
+  with_player("--table 7 --poker-face", (edit player) => {
+    player.plays("rink stout")
+    expect player.says("stink roughed")
+      .contains("\n  A gift! Gaston smirks, and serves the stuffed wrap!\n")
+    for line in ["stuffed paw", "bale wrap"] {
+      expect player.says(line) == "The stuffed wrap has been served, and is gone."
+    }
+  })
+}
+
 // ---- The end of a duel ----
+
+test "Gaston can win with a swap that also gives me a dish" with scenarios {
+  with_player("--table 6847", (edit player) => {
+    expect player.says("link poo").contains("\n  Gaston captures and serves the pink plum!\n")
+    expect player.says("jeer belly").lines() == [
+      "",
+      "You swap jeer belly -> beer jelly.",
+      "  Menu: blight beer, dot reek, billed lip, head chatter, loo jelly",
+      "Gaston swaps blight loo -> light blue.",
+      "  Menu: light beer, dot reek, billed lip, head chatter, blue jelly",
+      "  A gift! Gaston winces as you serve the light beer!",
+      "  Gaston captures and serves the blue jelly!",
+      "",
+      "Service is over. Served: you 1, Gaston 2.",
+      `Gaston wins. "Let me sew you to your sheet," he purrs.`,
+    ]
+  })
+}
+
+test "a gift each way can leave two dishes each, which is a draw" with scenarios {
+  with_player("--table 67771 --poker-face", (edit player) => {
+    player.plays("bard cherry")
+    expect player.says("think pick").lines() == [
+      "",
+      "You swap think pick -> pink thick.",
+      "  Menu: charred jail, pink berry, beamed spruce, staked gout, brown cam, thick tea",
+      "  You capture and serve the pink berry!",
+      "  A gift! Gaston smirks, and serves the thick tea!",
+      "Gaston swaps jail cam -> kale jam.",
+      "  Menu: charred kale, beamed spruce, staked gout, brown jam",
+      "  A gift! Gaston winces as you serve the charred kale!",
+      "  Gaston captures and serves the brown jam!",
+      "",
+      "Service is over. Served: you 2, Gaston 2.",
+      "It's a draw. You hake shands, and split the tips.",
+    ]
+    expect player.says("review") == review_of(["1. bard cherry: open", "2. think pick: open"])
+  })
+}
+
+test "running out of swaps with equal scores is a draw" with scenarios {
+  with_player("--table 164915 --poker-face", (edit player) => {
+    player.plays("willed cheat")
+    expect player.says("stole rake").lines().last_items(2) == [
+      "No swap is left. Served: you 1, Gaston 1.",
+      "It's a draw. You hake shands, and split the tips.",
+    ]
+    expect player.says("review") == review_of(["1. willed cheat: open", "2. stole rake: open"])
+  })
+}
+
+test "running out of swaps with a lead is a win, which the review sees coming" with scenarios {
+  with_player("--table 103480 --level trainee --poker-face", (edit player) => {
+    player.plays("sane plied, lean sea, grime lane, gashed loose, lashed mime, seemed craw")
+    player.plays("plea fried")
+    expect player.says("hint").lines() == [
+      "The chef whispers a chain:",
+      "  you: sane plied -> plain side (plain goose for you)",
+      "    plain goose, steamed stole, green free, side craw, sloughed brake",
+    ]
+    expect player.says("swaps").lines() == [
+      "  sane steamed -> stain seemed",
+      "  sane stole -> stain sole",
+      "  sane green -> grain scene",
+      "  sane plied -> plain side (plain goose for you)",
+      "  sane brake -> brain sake",
+    ]
+    expect player.says("sane green").lines().last_items(2) == [
+      "No swap is left. Served: you 1, Gaston 0.",
+      `You win! Gaston hangs up his apron. "A blushing crow," he mutters.`,
+    ]
+    expect player.says("review") == review_of([
+      "1. sane plied: open",
+      "2. lean sea: open",
+      "3. grime lane: open",
+      "4. gashed loose: open",
+      "5. lashed mime: open",
+      "6. seemed craw: open",
+      "  A slip! Better (winning): stain brake, seemed stole, plea fried",
+      "7. plea fried: winning",
+      "8. sane green: winning",
+    ])
+  })
+}
 
 test "the verdict is followed by a prompt, and then quit or the input's end" with scenarios {
   with_tool(() => {
