@@ -1,52 +1,41 @@
 // These tests run the real main on a simulated machine.
-import server/scenarios { HostProcess, becomes_true, run_command, start_command }
+import server/scenarios { becomes_true, run_command, start_command }
 import ./answers { agreed, cant_take, declined, needs_equal_scores }
 import ./tables { split_swaps }
 
 fn with_tool(scene: fn()) { scenarios.run(main, autostart: false, scene) }
 
-// Someone at the keyboard of a program that's running.
-type Player { process: HostProcess, typed: Text = "" }
+// Someone who types at the program. Each answer comes from a fresh run on all the lines so far,
+// because `stet test --thorough` tries damaged copies of input only if it's given all at once.
+type Player { arguments: Text, typed: List<Text> = [] }
 
-// Returns what's printed from this byte on, up to the line that prompts for more.
-fn read_answer(process: HostProcess, from: Int) -> Text {
-  prompts: List<Str> = [
-    "\nYour swap? (two words, or help)\n",
-    "\nWhat now? (review, retry, or quit)\n",
-  ]
-  expect becomes_true(1s, () => prompts.any(prompt => process.stdout()[from..].ends_with(prompt)))
-  printed = process.stdout()
-  printed[from..].trim_suffix("\n").cut_last('\n').0
+fn with_player(arguments: Str, scene: fn(edit Player)) {
+  with_tool(() => {
+    var player = Player { arguments }
+    scene(edit player)
+  })
 }
 
-// Types a line, and returns the answer to it.
-fn Player.says(edit self, line: Str) -> Text {
-  from = @process.stdout().size
-  @typed.add("{line}\n")
-  @process.type_text("{line}\n")
-  read_answer(@process, from)
+// Types the lines, and returns the answer to each, without its prompt.
+fn Player.answers_to(edit self, lines: [Text]) -> List<Text> {
+  @typed.extend(lines)
+  run = run_command(@arguments, input: @typed.join("\n") + "\n")
+  expect run.exit_code == 0
+  prompt = "\nYour swap? (two words, or help)\n"
+  output = run.stdout.replace("\nWhat now? (review, retry, or quit)\n", prompt)
+  printed = output.split_text(prompt).list()
+  expect printed.last() == "You hang up your apron. Nood gight!\n"
+  answers = printed[1..printed.size - 1]  // The greeting comes first.
+  expect answers.size == @typed.size
+  answers.last_items(lines.size).map(answer => "{answer}")
 }
+
+fn Player.says(edit self, line: Str) -> Text { @answers_to([copy line])[0] }
 
 // Types swaps that have to be accepted. Gaston replies to each.
 fn Player.plays(edit self, swaps: Str) {
-  for swap in split_swaps(swaps) { expect @says(swap).starts_with("\nYou swap {swap} -> ") }
-}
-
-// Starts the program for a scene, and then checks that it says goodbye when its input ends.
-fn with_player(arguments: Str, scene: fn(edit Player)) {
-  with_tool(() => {
-    var player = Player { process: start_command(arguments) }
-    _ = read_answer(player.process, 0)
-    scene(edit player)
-    player.process.close_input()
-    expect player.process.wait_for_exit(1s) == 0
-    expect player.process.stdout().ends_with(")\nYou hang up your apron. Nood gight!\n")
-
-    // The lines get the same answers if they come all at once. `stet test --thorough` also tries
-    // damaged copies of this input, which it doesn't do for lines that are typed.
-    piped = run_command(arguments, input: player.typed)
-    expect piped.exit_code == 0 and piped.stdout == player.process.stdout()
-  })
+  lines = split_swaps(swaps)
+  for at, answer in @answers_to(lines) { expect answer.starts_with("\nYou swap {lines[at]} -> ") }
 }
 
 // Returns the text of a review with these lines.
