@@ -81,14 +81,7 @@ pub proof fn worth_is_the_best(duel: Game, depth: Size) {
   claim any swap: Swap { is_best_swap(duel, swap, depth) }
 
   best_among_is_the_best(duel, game.all_swaps, depth - 1)
-  spec best = best_among(duel, game.all_swaps, depth - 1)
-  prove every swap: Swap {
-    if is_allowed(duel, swap) {
-      best is some(most) and -worth(duel.after(swap), depth - 1) <= most
-    }
-  } by {
-    game.is_among_all_swaps(duel, swap)
-  }
+  game.one_way_round_is_enough(duel)
 }
 
 pub spec fn is_best_swap(duel: Game, swap: Swap, depth: Size) -> Bool {

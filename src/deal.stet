@@ -135,16 +135,7 @@ fn is_good_start(duel: Game) -> Bool {
     every place in 0..word_count { duel.menu[place] != duel.orders[place] }
   }
 
-  prove every swap: Swap {
-    if game.is_allowed(duel, swap) {
-      game.in_order(swap).first < game.in_order(swap).second
-        and game.is_allowed(duel, game.in_order(swap))
-        and duel.after(game.in_order(swap)) == duel.after(swap)
-    }
-  } by {
-    // `legal_swaps` has each pair just one way round.
-    game.is_among_all_swaps(duel, swap)
-  }
+  proof game.one_way_round_is_enough(duel)
 
   for place in 0..word_count {
     if duel.is_right(place) { return false }

@@ -179,24 +179,32 @@ proof fn all_swaps_is_complete() {
   prove has_every_pair(all_swaps)
 }
 
-// It doesn't matter which of the two words is named first.
-proof fn allowed_either_way(duel: Game, swap: Swap) {
-  claim is_allowed(duel, swap) == is_allowed(duel, Swap { first: swap.second, second: swap.first })
-  claim if is_allowed(duel, swap) { swap.first != swap.second }
-}
-
 // Returns the same swap, as `all_swaps` has it.
 pub fn in_order(swap: Swap) -> Swap {
   if swap.first < swap.second { swap } else { Swap { first: swap.second, second: swap.first } }
 }
 
-// So a search of `all_swaps` misses no table that a player could reach.
-pub proof fn is_among_all_swaps(duel: Game, swap: Swap) {
+proof fn is_among_all_swaps(duel: Game, swap: Swap) {
   require is_allowed(duel, swap)
   claim all_swaps.has(in_order(swap)) and in_order(swap).first < in_order(swap).second
   claim is_allowed(duel, in_order(swap)) and duel.after(in_order(swap)) == duel.after(swap)
 
   all_swaps_is_complete()
+}
+
+// It doesn't matter which of the two words is named first. So a search of `all_swaps` or
+// `legal_swaps`, which have each pair just one way round, misses no table that a player can reach.
+pub proof fn one_way_round_is_enough(duel: Game) {
+  claim every swap: Swap {
+    if is_allowed(duel, swap) {
+      all_swaps.has(in_order(swap))
+        and in_order(swap).first < in_order(swap).second
+        and is_allowed(duel, in_order(swap))
+        and duel.after(in_order(swap)) == duel.after(swap)
+    }
+  } by {
+    is_among_all_swaps(duel, swap)
+  }
 }
 
 // The player moves first, and then they take turns.
@@ -306,8 +314,7 @@ pub fn Game.outcome(self) -> Outcome? {
   }
 
   if all_swaps.any(swap => @refusal(swap) is none) { return none }
-  proof all_swaps_is_complete()
-  prove every swap: Swap { not is_allowed(self, swap) } by { allowed_either_way(self, swap) }
+  proof one_way_round_is_enough(self)
   lead = @score(:player) - @score(:rival)
   if lead > 0 { :won(:player) } else if lead < 0 { :won(:rival) } else { :drawn }
 }

@@ -76,14 +76,7 @@ pub fn Round.slip(self) -> Slip? {
   own = @grade()
   if own == :winning { return none }
   allowed = @before.legal_swaps()
-  prove every swap: Swap {
-    if is_allowed(@before, swap) {
-      allowed.has(game.in_order(swap))
-        and grade_of(@before, game.in_order(swap)) == grade_of(@before, swap)
-    }
-  } by {
-    game.is_among_all_swaps(@before, swap)
-  }
+  proof game.one_way_round_is_enough(@before)
 
   winning = allowed.filter(swap => is_winning(@before, swap))
   prove every swap in allowed { winning.has(swap) == (grade_of(@before, swap) == :winning) }

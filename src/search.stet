@@ -77,13 +77,7 @@ fn search(duel: Game, depth: Depth, floor: Int, ceiling: Int) -> Chain {
     if best.value >= ceiling { return best }
   }
 
-  // Every swap was tried, whichever of its words is named first.
-  prove every swap: Swap {
-    if game.is_allowed(duel, swap) { -worth(duel.after(swap), depth - 1) <= best.value }
-  } by {
-    game.is_among_all_swaps(duel, swap)
-    prove swaps.has(game.in_order(swap))
-  }
+  proof game.one_way_round_is_enough(duel)
 
   best
 }
@@ -100,15 +94,7 @@ pub fn can_force_win(duel: Game, waiter: Waiter, depth: Depth) -> Bool {
 
   // Near the end of a chain, listing and sorting the swaps costs more than it saves.
   swaps = if depth > 2 { most_promising_first(duel) } else { game.all_swaps }
-  prove every swap: Swap {
-    if game.is_allowed(duel, swap) {
-      swaps.has(game.in_order(swap))
-        and game.is_allowed(duel, game.in_order(swap))
-        and duel.after(game.in_order(swap)) == duel.after(swap)
-    }
-  } by {
-    game.is_among_all_swaps(duel, swap)
-  }
+  proof game.one_way_round_is_enough(duel)
 
   // On their own turn one winning swap is enough, and on the other's one escape is too many.
   for at, swap in swaps {
@@ -133,13 +119,7 @@ fn can_win_at_once(duel: Game) -> Bool {
   }
 
   waiter = duel.to_move()
-  prove every swap: Swap {
-    if game.is_allowed(duel, swap) and best_play.can_force_win(duel.after(swap), waiter, 0) {
-      game.all_swaps.has(game.in_order(swap)) and wins(duel, game.in_order(swap))
-    }
-  } by {
-    game.is_among_all_swaps(duel, swap)
-  }
+  proof game.one_way_round_is_enough(duel)
 
   if game.all_swaps.any(swap => may_capture(duel, swap) and wins(duel, swap)) { return true }
 
@@ -261,16 +241,7 @@ fn most_promising_first(duel: Game) -> List<Swap> {
 
   claim if result.is_empty() { game.is_over(duel) }
 
-  // A swap that's allowed with its words the other way round is allowed as it's listed.
-  prove every swap: Swap {
-    if game.is_allowed(duel, swap) {
-      game.in_order(swap).first < game.in_order(swap).second
-        and game.is_allowed(duel, game.in_order(swap))
-    }
-  } by {
-    // `legal_swaps` has each pair just one way round.
-    game.is_among_all_swaps(duel, swap)
-  }
+  proof game.one_way_round_is_enough(duel)
 
   waiter = duel.to_move()
   rated = duel.legal_swaps().map(swap => (swap, standing(duel.after(swap), waiter)))
