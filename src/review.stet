@@ -1,7 +1,7 @@
 // The chef's opinion of the player's swaps. Nothing here changes a duel.
 import ./best_play
+import ./forced_win { finds_forced_win }
 import ./game { Game, Swap, is_allowed }
-import ./search { can_force_win }
 
 // How many swaps the chef looks ahead, counting both waiters' and the one that's being graded.
 pub const chef_depth = 6
@@ -102,14 +102,14 @@ fn is_winning(duel: Game, swap: Swap) -> Bool {
   proved require is_allowed(duel, swap)
   claim result == (grade_of(duel, swap) == :winning)
 
-  can_force_win(duel.after(swap), :player, chef_depth - 1)
+  finds_forced_win(duel.after(swap), :player, chef_depth - 1)
 }
 
 fn is_losing(duel: Game, swap: Swap) -> Bool {
   proved require is_allowed(duel, swap)
   claim if grade_of(duel, swap) != :winning { result == (grade_of(duel, swap) == :losing) }
 
-  can_force_win(duel.after(swap), :rival, chef_depth - 1)
+  finds_forced_win(duel.after(swap), :rival, chef_depth - 1)
 }
 
 // Whether the player has won after at most `swaps` more, by making any swap that a retry's hint

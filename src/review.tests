@@ -1,5 +1,8 @@
 import ./deal { deal }
-import ./tables { play, play_swap, quiet_duel, sample_table, swap_of, table_of }
+import ./search
+import ./tables {
+  plain_can_force_win, play, play_swap, quiet_duel, sample_table, swap_of, table_of,
+}
 
 fn round_of(duel: Game, words: Str) -> Round { Round.new(duel, swap_of(duel, words)) }
 
@@ -38,8 +41,8 @@ test "a swap that draws is open" {
 
 // Grades a swap by the ticket's words, with a search that tries every chain.
 fn plain_grade(duel: Game, swap: Swap) -> Grade {
-  if tables.can_force_win(duel.after(swap), :player, 5) { return :winning }
-  if tables.can_force_win(duel.after(swap), :rival, 5) { :losing } else { :open }
+  if plain_can_force_win(duel.after(swap), :player, 5) { return :winning }
+  if plain_can_force_win(duel.after(swap), :rival, 5) { :losing } else { :open }
 }
 
 fn check_every_swap(duel: Game) {

@@ -1,13 +1,12 @@
-import random
 import ./deal { deal }
-import ./tables { picked, play, play_swap, sample_table, swap_of, table_of }
+import ./tables { picked, play_swap, sample_table, swap_of, table_of }
 
-test "it takes a win that's there" {
+test "the search takes a win that's there" {
   duel = sample_table()
   expect best_chain(duel, each(1..=4)) == [swap_of(duel, "bold keen")]
 }
 
-test "it looks ahead to stop the other waiter's win" {
+test "the search looks ahead to stop the other waiter's win" {
   // The rival has one dish, and would win by swapping "dye" and "puck".
   duel = table_of("rot bake, bold dye, bed keen, fried rice, sweet cam, pink puck")
   expect duel.after(swap_of(duel, "dye puck")).outcome() == :won(:rival)
@@ -18,25 +17,6 @@ test "it looks ahead to stop the other waiter's win" {
 test "there's no chain once the duel is over" {
   expect best_chain(table_of("hot cake, cold pie, red keen, ride dice, sweet ram, pink buck"), 3)
     == []
-}
-
-test "a waiter who's ahead can win by leaving no swap, and one who isn't can't" {
-  (third, is_won) = each(("red bean", true), ("red queen", false))
-  duel = table_of("squat rake, rolled rye, {third}, ride rice, sweet tram, rink ruck")
-  expect can_force_win(duel, :player, 1) == is_won
-}
-
-test "a win is seen just when a plain search sees it, all through a duel" (seed: u16) {
-  var duel = deal(seed), rng = random.new(seed)
-  while rng.choice(duel.legal_swaps()) is some(swap) {
-    for waiter in Waiter.all {
-      for depth in 1..=2 {
-        expect can_force_win(duel, waiter, depth) == tables.can_force_win(duel, waiter, depth)
-      }
-    }
-
-    play_swap(edit duel, swap)
-  }
 }
 
 // Tries every chain, skips none, and takes no value from the search. The higher the answer, the
@@ -86,7 +66,7 @@ test "each swap of a chain is as good as any that a full search finds" (seed: u1
   for depth in 1..=3 { check_best_chain(duel, depth) }
 }
 
-test "so it is at five swaps ahead, with a dish captured by each waiter" {
+test "each swap of a chain of five is as good as any, with a dish captured by each waiter" {
   check_best_chain(table_of("hot cake, bold pie, fed keen, ride dice, sweet ham, pink buck"), 5)
 }
 

@@ -1,6 +1,7 @@
 // One sitting at the table. It turns each line that the player types into lines to print.
 import printf
 import ./best_play
+import ./forced_win { finds_forced_win }
 import ./game { Game, Place, Swap, is_allowed }
 import ./narration
 import ./review { Round }
@@ -271,7 +272,7 @@ fn Rival.accepts_draw(self, duel: Game) -> Bool {
   if duel.earlier.is_empty() { return false }
 
   // His look ahead begins after the player's swap.
-  not search.can_force_win(duel, :rival, 1 + @level.depth)
+  not finds_forced_win(duel, :rival, 1 + @level.depth)
 }
 
 fn Session.hint(self) -> Text {

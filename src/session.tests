@@ -1,7 +1,7 @@
 import ./answers { agreed, cant_take, declined, needs_equal_scores }
 import ./deal { deal }
 import ./tables {
-  can_force_win, dishes_of, picked, play, play_swap, quiet_duel, quiet_swap, sample_table,
+  plain_can_force_win, dishes_of, picked, play, play_swap, quiet_duel, quiet_swap, sample_table,
   split_swaps, swap_of, table_of,
 }
 
@@ -53,35 +53,35 @@ fn after_round(dishes: Str, line: Str, level: Level) -> Game {
 
 test "the waiter sees a win that the trainee misses" {
   dishes = "bot hake, cold fry, head dean, pied rice, sweet cam, pink ruck"
-  expect can_force_win(after_round(dishes, "bot pied", :waiter), :rival, 2)
-  expect not can_force_win(after_round(dishes, "bot pied", :trainee), :rival, 4)
+  expect plain_can_force_win(after_round(dishes, "bot pied", :waiter), :rival, 2)
+  expect not plain_can_force_win(after_round(dishes, "bot pied", :trainee), :rival, 4)
 }
 
 test "the maitre sees a win that the waiter misses" {
   dishes = "bot cake, hold pie, head dean, fried rice, sweet cam, rink puck"
-  expect can_force_win(after_round(dishes, "bot hold", :maitre), :rival, 4)
-  expect not can_force_win(after_round(dishes, "bot hold", :waiter), :rival, 4)
+  expect plain_can_force_win(after_round(dishes, "bot hold", :maitre), :rival, 4)
+  expect not plain_can_force_win(after_round(dishes, "bot hold", :waiter), :rival, 4)
 }
 
 test "the maitre sees a loss that the waiter walks into" {
   dishes = "rot cake, bold high, head keen, fried dice, peat swam, rink puck"
-  expect can_force_win(after_round(dishes, "rot head", :waiter), :player, 3)
-  expect not can_force_win(after_round(dishes, "rot head", :maitre), :player, 4)
+  expect plain_can_force_win(after_round(dishes, "rot head", :waiter), :player, 3)
+  expect not plain_can_force_win(after_round(dishes, "rot head", :maitre), :player, 4)
 }
 
 // The trainee's swap looks the most promising, so it's the first that the maitre tries.
 test "the maitre takes the sooner of two wins" {
   dishes = "pot hake, cold fry, bed dean, hide rice, sweet cam, rink puck"
   slower = after_round(dishes, "pot cold", :trainee)
-  expect can_force_win(slower, :rival, 4) and not can_force_win(slower, :rival, 2)
-  expect can_force_win(after_round(dishes, "pot cold", :maitre), :rival, 2)
+  expect plain_can_force_win(slower, :rival, 4) and not plain_can_force_win(slower, :rival, 2)
+  expect plain_can_force_win(after_round(dishes, "pot cold", :maitre), :rival, 2)
 }
 
 test "the maitre puts off a loss that he can't avoid" {
   dishes = "rot cake, hold high, red bean, fried dice, sweet cam, pink puck"
-  expect can_force_win(after_round(dishes, "rot pink", :trainee), :player, 1)
+  expect plain_can_force_win(after_round(dishes, "rot pink", :trainee), :player, 1)
   later = after_round(dishes, "rot pink", :maitre)
-  expect can_force_win(later, :player, 3) and not can_force_win(later, :player, 2)
+  expect plain_can_force_win(later, :player, 3) and not plain_can_force_win(later, :player, 2)
 }
 
 test "a winning swap ends the duel, with no reply" {
@@ -404,7 +404,7 @@ test "a draw is declined while either waiter leads, though Gaston sees no win" {
   var duel = sample_table()
   play(edit duel, swaps)
   expect (duel.score(:player), duel.score(:rival)) == score
-  expect not can_force_win(duel, :rival, 4)
+  expect not plain_can_force_win(duel, :rival, 4)
 
   var sitting = sitting_at(duel, Rival { level: :waiter })
   before = copy sitting
@@ -413,7 +413,7 @@ test "a draw is declined while either waiter leads, though Gaston sees no win" {
 
 test "a draw is agreed even if I could have forced a win" {
   var sitting = sitting_after(4, Rival { level: :waiter }, "snout tail, slack blow, hash dosed")
-  expect can_force_win(sitting.duel, :player, 3)
+  expect plain_can_force_win(sitting.duel, :player, 3)
   expect sitting.respond("draw").starts_with("You agree to stop.")
 }
 
@@ -429,7 +429,7 @@ fn check_offer(before: Session) {
   duel = before.duel
   (mine, his) = (duel.score(:player), duel.score(:rival))
   sees_win = duel.legal_swaps()
-    .all(swap => can_force_win(duel.after(swap), :rival, before.rival.level.depth))
+    .all(swap => plain_can_force_win(duel.after(swap), :rival, before.rival.level.depth))
 
   var sitting = copy before
   answer = sitting.respond("draw")

@@ -74,13 +74,14 @@ pub fn quiet_duel(swap_count: Int) -> Game {
 // Lets a generated byte choose one of the items.
 pub fn picked<T: Copy>(items: [T], pick: u8) -> T { items[Int(pick) % items.size] }
 
-// Whether this waiter can be sure to have won after at most `swaps` more. It tries every chain.
-pub fn can_force_win(duel: Game, waiter: Waiter, swaps: Int) -> Bool {
+// Whether this waiter can be sure to have won after at most `swaps` more. It tries every chain,
+// and must share no code with `finds_forced_win`, which it checks.
+pub fn plain_can_force_win(duel: Game, waiter: Waiter, swaps: Int) -> Bool {
   if duel.outcome() is some(outcome) { return outcome == :won(waiter) }
   if swaps == 0 { return false }
   if duel.to_move() == waiter {
-    duel.legal_swaps().any(swap => can_force_win(duel.after(swap), waiter, swaps - 1))
+    duel.legal_swaps().any(swap => plain_can_force_win(duel.after(swap), waiter, swaps - 1))
   } else {
-    duel.legal_swaps().all(swap => can_force_win(duel.after(swap), waiter, swaps - 1))
+    duel.legal_swaps().all(swap => plain_can_force_win(duel.after(swap), waiter, swaps - 1))
   }
 }
