@@ -34,38 +34,14 @@ pub fn finds_forced_win(duel: Game, waiter: Waiter, depth: Depth) -> Bool {
   not is_own_turn
 }
 
-// Most of a review's time goes here, so it plays out only the few swaps that could win.
+// Most of a review's time goes here, so each way to win plays out only the few swaps that could.
 fn can_win_at_once(duel: Game) -> Bool {
   claim result == any swap: Swap {
     game.is_allowed(duel, swap) and best_play.can_force_win(duel.after(swap), duel.to_move(), 0)
   }
 
-  waiter = duel.to_move()
   proof game.one_way_round_is_enough(duel)
-
-  if game.all_swaps.any(swap => may_capture(duel, swap) and wins(duel, swap)) { return true }
-
-  // Without a new dish, the mover has to be ahead already, and to leave no reply.
-  prove every swap in game.all_swaps {
-    if wins(duel, swap) { best_play.lead(duel, waiter) > 0 }
-  } by {
-    mover_captures_nothing(duel, swap)
-  }
-
-  if duel.score(waiter) <= duel.score(if waiter == :player { :rival } else { :player }) {
-    return false
-  }
-
-  spares = spare_swaps(duel)
-  prove every swap in game.all_swaps {
-    every spare in spares {
-      if wins(duel, swap) { share_a_word(spare, swap) }
-    }
-  } by {
-    spare_is_a_reply(duel, swap, spare)
-  }
-
-  game.all_swaps.any(swap => spares.all(spare => share_a_word(spare, swap)) and wins(duel, swap))
+  can_win_by_capture(duel) or can_win_by_leaving_no_swap(duel)
 }
 
 // Whether the swap is allowed, and ends the duel with the mover ahead.
@@ -77,6 +53,13 @@ fn wins(duel: Game, swap: Swap) -> Bool {
   duel.refusal(swap) is none and duel.after(swap).outcome() == :won(duel.to_move())
 }
 
+// ---- Winning by a capture ----
+
+fn can_win_by_capture(duel: Game) -> Bool {
+  game.all_swaps.any(swap => may_capture(duel, swap) and wins(duel, swap))
+}
+
+// A quick test that passes every swap that captures a dish for the mover, and few others.
 fn may_capture(duel: Game, swap: Swap) -> Bool {
   may_finish_dish(duel, swap.first, swap.second) or may_finish_dish(duel, swap.second, swap.first)
 }
@@ -90,7 +73,7 @@ fn may_finish_dish(duel: Game, taker: Place, giver: Place) -> Bool {
     and (beside == giver or duel.is_right(beside))
 }
 
-// Any other swap captures no dish for the mover, and the other's dishes stay captured.
+// A swap that fails `may_capture` gains the mover nothing, and the other's dishes stay captured.
 proof fn mover_captures_nothing(duel: Game, swap: Swap) {
   require game.is_allowed(duel, swap) and not may_capture(duel, swap)
 
@@ -104,7 +87,47 @@ proof fn mover_captures_nothing(duel: Game, swap: Swap) {
   claim best_play.lead(next, waiter) <= best_play.lead(duel, waiter)
 }
 
-// Returns spare swaps that share no word. Three are enough, since no swap can spoil more than two.
+// ---- Winning by leaving no swap ----
+
+// With no new dish, a swap wins only if the mover is ahead already and the other is left with no
+// reply. Looking for a reply to each swap is slow, so this first finds a few spares.
+//
+// A spare is a swap that's allowed now, and is sure to be a reply to any such swap of two other
+// words. Its own words stay as they are, so it still makes listed words, and their plates stay in
+// play, since the mover gains no dish and the other, who is behind, has none. `is_spare` sees to
+// the rest: the kitchen will still be open, and the table will be a new one.
+//
+// So only a swap that shares a word with every spare can win, and only those are played out.
+fn can_win_by_leaving_no_swap(duel: Game) -> Bool {
+  claim if result { game.all_swaps.any(swap => wins(duel, swap)) }
+  claim every swap in game.all_swaps {
+    if wins(duel, swap) and not may_capture(duel, swap) { result }
+  }
+
+  waiter = duel.to_move()
+  prove every swap in game.all_swaps {
+    if wins(duel, swap) and not may_capture(duel, swap) { best_play.lead(duel, waiter) > 0 }
+  } by {
+    mover_captures_nothing(duel, swap)
+  }
+
+  if duel.score(waiter) <= duel.score(if waiter == :player { :rival } else { :player }) {
+    return false
+  }
+
+  spares = spare_swaps(duel)
+  prove every swap in game.all_swaps {
+    every spare in spares {
+      if wins(duel, swap) and not may_capture(duel, swap) { share_a_word(spare, swap) }
+    }
+  } by {
+    spare_is_a_reply(duel, swap, spare)
+  }
+
+  game.all_swaps.any(swap => spares.all(spare => share_a_word(spare, swap)) and wins(duel, swap))
+}
+
+// Returns spares that share no word. Three are enough, since a swap has only two words to share.
 fn spare_swaps(duel: Game) -> List<Swap> {
   claim every spare in result { is_spare(duel, spare) }
 
@@ -118,8 +141,8 @@ fn spare_swaps(duel: Game) -> List<Swap> {
   spares
 }
 
-// A spare swap is allowed now, and would still be after a quiet swap of two other words. The
-// kitchen would be open, and no earlier table had both of the words that it makes.
+// Whether the swap is allowed now, the kitchen will be open after one more swap, and no earlier
+// table had both of the words that it makes.
 fn is_spare(duel: Game, swap: Swap) -> Bool {
   if duel.earlier.size + 1 >= 2 * game.max_rounds or duel.refusal(swap) is not none { return false }
   Swap { first, second } = swap
@@ -127,7 +150,11 @@ fn is_spare(duel: Game, swap: Swap) -> Bool {
   duel.earlier.all(past => past[first] != next[first] or past[second] != next[second])
 }
 
-// So a swap that leaves the mover ahead with no new dish can win only by spoiling every spare.
+fn share_a_word(a: Swap, b: Swap) -> Bool {
+  a.first == b.first or a.first == b.second or a.second == b.first or a.second == b.second
+}
+
+// A spare is still allowed after a swap of two other words that keeps a lead with no new dish.
 proof fn spare_is_a_reply(duel: Game, swap: Swap, spare: Swap) {
   require game.is_allowed(duel, swap) and not may_capture(duel, swap)
   require best_play.lead(duel.after(swap), duel.to_move()) > 0
@@ -148,8 +175,4 @@ proof fn spare_is_a_reply(duel: Game, swap: Swap, spare: Swap) {
 
   // The table that it makes has its two new words, so it's no repeat.
   prove not next.earlier.has(game.swapped(next.menu, spare))
-}
-
-fn share_a_word(a: Swap, b: Swap) -> Bool {
-  a.first == b.first or a.first == b.second or a.second == b.first or a.second == b.second
 }
