@@ -1,8 +1,9 @@
 // One sitting at the table. It turns each line that the player types into lines to print.
 import printf
 import ./best_play
+import ./command { parse, place_of }
 import ./forced_win { finds_forced_win }
-import ./game { Game, Place, Swap, is_allowed }
+import ./game { Game, Swap, is_allowed }
 import ./narration
 import ./review { Round }
 import ./search
@@ -13,19 +14,6 @@ pub table Level | depth: search.Depth {
   waiter        | 3
   maitre        | 5
 }
-
-type Command =
-  | swap(first: Text, second: Text)
-  | list_swaps
-  | hint
-  | rhymes(Text)
-  | review
-  | retry(Text?)
-  | offer_draw
-  | show_table
-  | help
-  | quit
-  | unknown
 
 // With `is_secretive`, the rival doesn't print the rest of the chain behind each swap.
 pub data Rival { level: Level, is_secretive: Bool = false }
@@ -193,24 +181,6 @@ pub fn Session.quit(edit self) -> Text {
   "You hang up your apron. Nood gight!\n"
 }
 
-fn parse(line: Str) -> Command {
-  plain = line.lower_ascii().replace(",", " ")
-  match plain.words().list() {
-    [] | ["table"] => :show_table
-    ["help"] | ["?"] => :help
-    ["quit"] => :quit
-    ["swaps"] => :list_swaps
-    ["hint"] => :hint
-    ["review"] => :review
-    ["retry"] => :retry(none)
-    ["retry", typed] => :retry(typed)
-    ["draw"] => :offer_draw
-    ["rhymes", spelling] => :rhymes(spelling)
-    ["swap", first, second] | [first, second] => :swap(first, second)
-    else => :unknown
-  }
-}
-
 fn Session.status(self) -> Text {
   if @duel.outcome() is some(outcome) { return narration.ending(@duel, outcome) }
   narration.trays(@duel)
@@ -319,13 +289,6 @@ fn chosen_round(rounds: [Round], typed: Text?) -> Int? {
 fn rhymes(spelling: Str) -> Text {
   if vocabulary.find(spelling) is some(word) { return narration.rhymes(word) }
   "{quoted(spelling)} isn't in the vocabulary, or is spelled another way there.\n"
-}
-
-fn place_of(duel: Game, spelling: Str) -> Place? {
-  claim (result is not none) == duel.menu.any(word => word.spelling() == spelling)
-  claim if result is some(place) { duel.menu[place].spelling() == spelling }
-
-  Place(try duel.menu.find_where(word => word.spelling() == spelling))
 }
 
 fn not_on_table(typed: Str) -> Text { "There's no {quoted(typed)} on the table.\n" }
