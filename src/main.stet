@@ -2,7 +2,8 @@
 import cli
 import io
 import ./deal { deal }
-import ./session { Level, Rival, Session }
+import ./rival { Level, Rival }
+import ./session { Session }
 
 // A word duel: swap opening sounds to turn a rival waiter's dishes into your diners' orders.
 data Options {

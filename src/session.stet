@@ -2,21 +2,12 @@
 import printf
 import ./best_play
 import ./command { parse, place_of }
-import ./forced_win { finds_forced_win }
 import ./game { Game, Swap, is_allowed }
 import ./narration
 import ./review { Round }
+import ./rival { Level, Rival, is_willing_to_draw, sees_win }
 import ./search
 import ./vocabulary
-
-pub table Level | depth: search.Depth {
-  trainee       | 1
-  waiter        | 3
-  maitre        | 5
-}
-
-// With `is_secretive`, the rival doesn't print the rest of the chain behind each swap.
-pub data Rival { level: Level, is_secretive: Bool = false }
 
 pub type Session {
   duel: Game,
@@ -79,21 +70,10 @@ spec fn retried_round(sitting: Session, line: Str) -> Int? {
   if game.is_over(sitting.duel) { chosen_round(sitting.rounds, typed) } else { none }
 }
 
-// Whichever swap the player makes, the rival can force a win within his depth after it.
-spec fn sees_win(rival: Rival, duel: Game) -> Bool {
-  every swap: Swap {
-    if is_allowed(duel, swap) {
-      best_play.can_force_win(duel.after(swap), :rival, rival.level.depth)
-    }
-  }
-}
-
 spec fn is_accepted_offer(sitting: Session, line: Str) -> Bool {
   parse(line) is :offer_draw
     and not game.is_over(sitting.duel)
-    and not sitting.rounds.is_empty()
-    and best_play.lead(sitting.duel, :player) == 0
-    and not sees_win(sitting.rival, sitting.duel)
+    and is_willing_to_draw(sitting.rival, sitting.duel)
 }
 
 pub fn Session.new(take duel: Game, rival: Rival) -> Session {
@@ -202,7 +182,7 @@ fn Session.play_round(edit self, first: Str, second: Str) -> Text {
 
 // Says nothing if the player's swap has ended the duel.
 fn let_rival_move(edit duel: Game, rival: Rival) -> Text {
-  chain = search.best_chain(duel, rival.level.depth)
+  chain = rival.chain_in_mind(duel)
   swap = chain.first() else return ""
   var text = make(edit duel, swap)
   if chain.size > 1 and not rival.is_secretive {
@@ -224,25 +204,14 @@ fn make(edit duel: Game, swap: Swap) -> Text {
 fn Session.offer_draw(edit self) -> Text {
   proved require not game.is_over(@duel)
 
-  // Whoever has captured more has to win the duel.
-  if not @duel.is_tied() {
-    return "Gaston shakes his head. A draw needs equal scores. Play on.\n"
+  match @rival.answer_draw_offer(@duel) {
+    :needs_equal_scores => "Gaston shakes his head. A draw needs equal scores. Play on.\n"
+    :plays_on => "Gaston shakes his head. Play on.\n"
+    :accepts => {
+      @duel.agree_to_draw()
+      @status()
+    }
   }
-
-  if not @rival.accepts_draw(@duel) { return "Gaston shakes his head. Play on.\n" }
-  @duel.agree_to_draw()
-  @status()
-}
-
-// Whether he'd agree to end a tied duel.
-fn Rival.accepts_draw(self, duel: Game) -> Bool {
-  proved require duel.to_move() == :player and not game.is_over(duel)
-  claim result == (not duel.earlier.is_empty() and not sees_win(self, duel))
-
-  if duel.earlier.is_empty() { return false }
-
-  // His look ahead begins after the player's swap.
-  not finds_forced_win(duel, :rival, 1 + @level.depth)
 }
 
 fn Session.hint(self) -> Text {
