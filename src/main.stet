@@ -2,6 +2,7 @@
 import cli
 import io
 import ./deal { deal }
+import ./narration
 import ./rival { Level, Rival }
 import ./session { Session }
 
@@ -29,7 +30,7 @@ fn random_table() -> Int {
 
 fn play(seed: Int, rival: Rival) {
   var sitting = Session.new(deal(seed), rival), input = io.stdin()
-  io.write_stdout("THE SPOONERISM WAITERS: table {seed}, against Gaston the {rival.level.name}\n\n")
+  io.write_stdout(narration.title(seed, rival.level))
   io.write_stdout(sitting.greeting())
   while not sitting.has_quit {
     answer = match input.read_line() {

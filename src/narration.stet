@@ -1,24 +1,63 @@
-// Everything that's said about a duel. Each function returns whole lines.
+// Everything that's said about a duel. Whatever is public here is whole lines.
+import printf
 import unicode
 import ./game {
   Game, Menu, Outcome, Plate, Refusal, Swap, Waiter, is_allowed, plate_count, server_of,
 }
 import ./review { Round }
-import ./vocabulary { Word }
+import ./rival { Level }
+import ./vocabulary
 
-const grumbles: List<Text> = [
-  "A diner peers at the DISH and asks for the manager.",
-  "\"Is the DISH fresh?\" whispers someone at the back.",
-  "The chef denies ever having cooked the DISH.",
-  "A critic gives the DISH two stars, out of fear.",
-  "The sommelier has nothing that goes with DISH.",
-  "The cat sniffs the DISH and leaves.",
-  "\"DISH! Just like Mother used to make,\" sobs a regular.",
-  "The health inspector writes down \"DISH\" and underlines it.",
-  "Somebody chalks up DISH as the special of the day.",
-]
+// ---- Greetings, prompts and help ----
 
-const rhymes_per_line = 3
+const rules = """
+  Swap the opening sounds of any two words: "cot hake" makes "hot cake". Both
+  results must be in the vocabulary, and no earlier table may come back.
+  Make one of Gaston's dishes match your diner's order, and you capture it. He
+  is after yours, and gets a dish even if it's your swap that completes it.
+  The first to serve {game.dishes_to_win} wins, or whoever leads when swaps or rounds run out.
+  """
+
+const commands = """
+    WORD WORD    swap the openings of two words on the table
+    swaps        list every swap that's allowed now
+    hint         ask the chef for a good chain of swaps
+    rhymes WORD  list the vocabulary's words with that ending
+    review       go over your swaps with the chef
+    retry N      after a duel, play again from round N
+    draw         offer Gaston a draw
+    table        show the table again
+    help         show the rules and these commands
+    quit         leave
+  """
+
+pub const swap_prompt = "Your swap? (two words, or help)\n"
+pub const ending_prompt = "What now? (review, retry, or quit)\n"
+
+pub const farewell = "You hang up your apron. Nood gight!\n"
+
+pub fn title(seed: Int, level: Level) -> Text {
+  "THE SPOONERISM WAITERS: table {seed}, against Gaston the {level.name}\n\n"
+}
+
+pub fn greeting(duel: Game) -> Text { "{help()}\n{status(duel)}" }
+
+pub fn help() -> Text { "{rules}\n{commands}\n" }
+
+pub fn unknown_line() -> Text {
+  "Type two words from the table, or one of these:\n{commands}\n"
+}
+
+pub fn prompt(duel: Game) -> Str {
+  if duel.outcome() is none { swap_prompt } else { ending_prompt }
+}
+
+// ---- The table ----
+
+// Shows the table during a duel, and the ending after it.
+pub fn status(duel: Game) -> Text {
+  if duel.outcome() is some(outcome) { ending(duel, outcome) } else { trays(duel) }
+}
 
 table name_of(waiter: Waiter) -> Str {
   :player => "you"
@@ -56,7 +95,7 @@ fn captured_by(duel: Game, swap: Swap) -> List<Plate> {
 fn score(duel: Game) -> Text { "you {duel.score(:player)}, Gaston {duel.score(:rival)}" }
 
 // Shows each dish that's in play beside the order that it could become.
-pub fn trays(duel: Game) -> Text {
+fn trays(duel: Game) -> Text {
   var rows = List<List<Text>>()
   rows.push(["GASTON'S DISHES", "", "", "YOUR DINERS WANT", ""])
   rows.extend(tray_rows(duel, :player))
@@ -76,7 +115,29 @@ fn tray_rows(duel: Game, server: Waiter) -> List<List<Text>> {
   ])
 }
 
-// The functions below take the duel as it is before the swap.
+fn ending(duel: Game, outcome: Outcome) -> Text {
+  why = if duel.is_draw_agreed {
+    "You agree to stop"
+  } else if duel.has_enough_served() {
+    "Service is over"
+  } else if duel.is_closing_time() {
+    "The kitchen is closing"
+  } else {
+    "No swap is left"
+  }
+
+  verdict = match outcome {
+    :won(:player) => "You win! Gaston hangs up his apron. \"A blushing crow,\" he mutters."
+    :won(:rival) => "Gaston wins. \"Let me sew you to your sheet,\" he purrs."
+    :drawn => "It's a draw. You hake shands, and split the tips."
+  }
+
+  "{why}. Served: {score(duel)}.\n{verdict}\n"
+}
+
+// ---- Swaps and chains ----
+
+// These functions take the duel as it is before the swap.
 
 // Such as "cot hake".
 fn words_of(duel: Game, swap: Swap) -> Text {
@@ -124,6 +185,18 @@ table capture(mover: Waiter, server: Waiter) -> Str {
   :rival  | :player => "A gift! Gaston winces as you serve"
 }
 
+const grumbles: List<Text> = [
+  "A diner peers at the DISH and asks for the manager.",
+  "\"Is the DISH fresh?\" whispers someone at the back.",
+  "The chef denies ever having cooked the DISH.",
+  "A critic gives the DISH two stars, out of fear.",
+  "The sommelier has nothing that goes with DISH.",
+  "The cat sniffs the DISH and leaves.",
+  "\"DISH! Just like Mother used to make,\" sobs a regular.",
+  "The health inspector writes down \"DISH\" and underlines it.",
+  "Somebody chalks up DISH as the special of the day.",
+]
+
 fn grumble(duel: Game, swap: Swap) -> Text {
   proved require is_allowed(duel, swap)
 
@@ -131,8 +204,20 @@ fn grumble(duel: Game, swap: Swap) -> Text {
   remark.replace("DISH", dish(duel.after(swap).menu, swap.second / 2))
 }
 
+pub fn mutter(duel: Game, swaps: [Swap]) -> Text {
+  proved require game.is_allowed_chain(duel, swaps)
+
+  "He mutters the chain he has in mind:\n{chain(duel, swaps)}"
+}
+
+pub fn hint(duel: Game, swaps: [Swap]) -> Text {
+  proved require game.is_allowed_chain(duel, swaps)
+
+  "The chef whispers a chain:\n{chain(duel, swaps)}"
+}
+
 // Lists a chain of swaps that hasn't been played, with the menu after each.
-pub fn chain(duel: Game, swaps: [Swap]) -> Text {
+fn chain(duel: Game, swaps: [Swap]) -> Text {
   proved require game.is_allowed_chain(duel, swaps)
 
   var imagined = copy duel, text = ""
@@ -160,6 +245,31 @@ pub fn legal_swaps(duel: Game) -> Text {
   duel.legal_swaps().map(swap => "  {annotated(duel, swap)}\n").join("")
 }
 
+// ---- Refusals ----
+
+pub fn refusal(duel: Game, reason: Refusal) -> Text {
+  match reason {
+    :duel_over => "The duel is over.\n"
+    :already_served(place) => "The {dish(duel.menu, place / 2)} has been served, and is gone.\n"
+    :same_opening => "Those open with the same sound, so the table wouldn't change.\n"
+    :not_a_word(taker, giver) => "\"{duel.menu[taker].spelling()}\" can't take the opening of "
+      + "\"{duel.menu[giver].spelling()}\": the result isn't in the vocabulary.\n"
+    :repeats_table => "That would repeat an earlier table.\n"
+  }
+}
+
+pub fn not_on_table(typed: Str) -> Text { "There's no {quoted(typed)} on the table.\n" }
+
+fn quoted(typed: Str) -> Text { "\"{printf.replace_control_chars(typed)}\"" }
+
+pub const draw_declined = "Gaston shakes his head. Play on.\n"
+pub const draw_needs_equal_scores = "Gaston shakes his head. A draw needs equal scores. Play on.\n"
+pub const retry_too_early = "Finish this duel first.\n"
+
+pub fn no_such_round(round_count: Int) -> Text { "Pick a round from 1 to {round_count}.\n" }
+
+// ---- Reviews, retries and rhymes ----
+
 // Grades the player's swap in each round, and names the better ones under each slip.
 pub fn review(rounds: [Round]) -> Text {
   if rounds.is_empty() { return "You haven't swapped yet.\n" }
@@ -175,41 +285,18 @@ pub fn review(rounds: [Round]) -> Text {
   text
 }
 
+pub fn retry(round_number: Int, duel: Game) -> Text {
+  "Back to round {round_number}.\n{status(duel)}"
+}
+
+const rhymes_per_line = 3
+
 // Lists the words that share this one's ending, with their sounds.
-pub fn rhymes(word: Word) -> Text {
+pub fn rhymes(spelling: Str) -> Text {
+  word = vocabulary.find(spelling)
+    else return "{quoted(spelling)} isn't in the vocabulary, or is spelled another way there.\n"
   cells = vocabulary.all_words()
     .filter(other => other.ending == word.ending)
     .map(other => "{other.spelling()} ({other.sounds()})")
   unicode.format_table(cells.chunks(rhymes_per_line).map(row => copy row), [])
-}
-
-pub fn refusal(duel: Game, reason: Refusal) -> Text {
-  match reason {
-    :duel_over => "The duel is over.\n"
-    :already_served(place) => "The {dish(duel.menu, place / 2)} has been served, and is gone.\n"
-    :same_opening => "Those open with the same sound, so the table wouldn't change.\n"
-    :not_a_word(taker, giver) => "\"{duel.menu[taker].spelling()}\" can't take the opening of "
-      + "\"{duel.menu[giver].spelling()}\": the result isn't in the vocabulary.\n"
-    :repeats_table => "That would repeat an earlier table.\n"
-  }
-}
-
-pub fn ending(duel: Game, outcome: Outcome) -> Text {
-  why = if duel.is_draw_agreed {
-    "You agree to stop"
-  } else if duel.has_enough_served() {
-    "Service is over"
-  } else if duel.is_closing_time() {
-    "The kitchen is closing"
-  } else {
-    "No swap is left"
-  }
-
-  verdict = match outcome {
-    :won(:player) => "You win! Gaston hangs up his apron. \"A blushing crow,\" he mutters."
-    :won(:rival) => "Gaston wins. \"Let me sew you to your sheet,\" he purrs."
-    :drawn => "It's a draw. You hake shands, and split the tips."
-  }
-
-  "{why}. Served: {score(duel)}.\n{verdict}\n"
 }

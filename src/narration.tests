@@ -84,3 +84,9 @@ test "an agreed draw is told with the score as it stands" {
     "It's a draw. You hake shands, and split the tips.",
   ]
 }
+
+test "`rhymes` lists every word, even one that never comes to a table" {
+  for word in vocabulary.all_words() {
+    expect rhymes(word.spelling()).contains("{word.spelling()} ({word.sounds()})")
+  }
+}

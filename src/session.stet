@@ -1,13 +1,11 @@
 // One sitting at the table. It turns each line that the player types into lines to print.
-import printf
 import ./best_play
 import ./command { parse, place_of }
 import ./game { Game, Swap, is_allowed }
-import ./narration
+import ./narration { swap_prompt }
 import ./review { Round }
 import ./rival { Level, Rival, is_willing_to_draw, sees_win }
 import ./search
-import ./vocabulary
 
 pub type Session {
   duel: Game,
@@ -22,30 +20,6 @@ pub type Session {
   claim @rounds.size == (@duel.earlier.size + 1) / 2
   claim every at, round in @rounds { round.before.earlier.size == 2 * at }
   claim every round in @rounds { game.has_same_sounds(round.before.menu, @duel.menu) }
-
-const rules = """
-  Swap the opening sounds of any two words: "cot hake" makes "hot cake". Both
-  results must be in the vocabulary, and no earlier table may come back.
-  Make one of Gaston's dishes match your diner's order, and you capture it. He
-  is after yours, and gets a dish even if it's your swap that completes it.
-  The first to serve {game.dishes_to_win} wins, or whoever leads when swaps or rounds run out.
-  """
-
-const commands = """
-    WORD WORD    swap the openings of two words on the table
-    swaps        list every swap that's allowed now
-    hint         ask the chef for a good chain of swaps
-    rhymes WORD  list the vocabulary's words with that ending
-    review       go over your swaps with the chef
-    retry N      after a duel, play again from round N
-    draw         offer Gaston a draw
-    table        show the table again
-    help         show the rules and these commands
-    quit         leave
-  """
-
-const swap_prompt = "Your swap? (two words, or help)\n"
-const ending_prompt = "What now? (review, retry, or quit)\n"
 
 // Returns the swap that a line asks for, if it names two words that are on the table.
 spec fn named_swap(duel: Game, line: Str) -> Swap? {
@@ -88,11 +62,7 @@ fn Session.is_duel_over(self) -> Bool {
   @duel.outcome() is not none
 }
 
-fn Session.prompt(self) -> Str {
-  if @is_duel_over() { ending_prompt } else { swap_prompt }
-}
-
-pub fn Session.greeting(self) -> Text { "{rules}\n{commands}\n\n{@status()}{@prompt()}" }
+pub fn Session.greeting(self) -> Text { narration.greeting(@duel) + narration.prompt(@duel) }
 
 pub fn Session.respond(edit self, line: Str) -> Text {
   // A line makes just the swap that it names and then one reply, and the round is kept. Or it goes
@@ -142,42 +112,37 @@ pub fn Session.respond(edit self, line: Str) -> Text {
       narration.refusal(@duel, :duel_over)
     :swap(first, second) => @play_round(first, second)
     :list_swaps => narration.legal_swaps(@duel)
-    :hint => @hint()
-    :rhymes(spelling) => rhymes(spelling)
+    :hint => narration.hint(@duel, @hinted_chain())
+    :rhymes(spelling) => narration.rhymes(spelling)
     :review => narration.review(@rounds)
     :retry(typed) => @retry(typed)
     :offer_draw => @offer_draw()
-    :show_table => @status()
-    :help => "{rules}\n{commands}\n"
+    :show_table => narration.status(@duel)
+    :help => narration.help()
     :quit => return @quit()
-    :unknown => "Type two words from the table, or one of these:\n{commands}\n"
+    :unknown => narration.unknown_line()
   }
 
-  answer + @prompt()
+  answer + narration.prompt(@duel)
 }
 
 pub fn Session.quit(edit self) -> Text {
   @has_quit = true
-  "You hang up your apron. Nood gight!\n"
-}
-
-fn Session.status(self) -> Text {
-  if @duel.outcome() is some(outcome) { return narration.ending(@duel, outcome) }
-  narration.trays(@duel)
+  narration.farewell
 }
 
 // Makes the player's swap and then the rival's, or says why the player's can't be made.
 fn Session.play_round(edit self, first: Str, second: Str) -> Text {
   swap = Swap {
-    first: place_of(@duel, first) else return not_on_table(first),
-    second: place_of(@duel, second) else return not_on_table(second),
+    first: place_of(@duel, first) else return narration.not_on_table(first),
+    second: place_of(@duel, second) else return narration.not_on_table(second),
   }
 
   if @duel.refusal(swap) is some(reason) { return narration.refusal(@duel, reason) }
   @rounds.push(Round.new(@duel, swap))
   own_move = make(edit @duel, swap)
   rival_move = let_rival_move(edit @duel, @rival)
-  "\n{own_move}{rival_move}\n{@status()}"
+  "\n{own_move}{rival_move}\n{narration.status(@duel)}"
 }
 
 // Says nothing if the player's swap has ended the duel.
@@ -185,9 +150,7 @@ fn let_rival_move(edit duel: Game, rival: Rival) -> Text {
   chain = rival.chain_in_mind(duel)
   swap = chain.first() else return ""
   var text = make(edit duel, swap)
-  if chain.size > 1 and not rival.is_secretive {
-    text.add("He mutters the chain he has in mind:\n{narration.chain(duel, chain[1..])}")
-  }
+  if chain.size > 1 and not rival.is_secretive { text.add(narration.mutter(duel, chain[1..])) }
 
   text
 }
@@ -205,17 +168,13 @@ fn Session.offer_draw(edit self) -> Text {
   proved require not game.is_over(@duel)
 
   match @rival.answer_draw_offer(@duel) {
-    :needs_equal_scores => "Gaston shakes his head. A draw needs equal scores. Play on.\n"
-    :plays_on => "Gaston shakes his head. Play on.\n"
+    :needs_equal_scores => narration.draw_needs_equal_scores
+    :plays_on => narration.draw_declined
     :accepts => {
       @duel.agree_to_draw()
-      @status()
+      narration.status(@duel)
     }
   }
-}
-
-fn Session.hint(self) -> Text {
-  "The chef whispers a chain:\n{narration.chain(@duel, @hinted_chain())}"
 }
 
 // In the first duel the chef sees as far as the middle level does, so hints alone won't often beat
@@ -228,12 +187,12 @@ fn Session.hinted_chain(self) -> List<Swap> {
 
 // Starts a new duel from a round of the one that has ended, or says why it can't.
 fn Session.retry(edit self, typed: Text?) -> Text {
-  if not @is_duel_over() { return "Finish this duel first.\n" }
-  number = chosen_round(@rounds, typed) else return "Pick a round from 1 to {@rounds.size}.\n"
+  if not @is_duel_over() { return narration.retry_too_early }
+  number = chosen_round(@rounds, typed) else return narration.no_such_round(@rounds.size)
   @duel = @rounds[number - 1].before
   @rounds.truncate(number - 1)
   @is_retry = true
-  "Back to round {number}.\n{@status()}"
+  narration.retry(number, @duel)
 }
 
 // Returns the number of the round that a retry asks for, or none if there's no such round.
@@ -254,12 +213,3 @@ fn chosen_round(rounds: [Round], typed: Text?) -> Int? {
 
   if 1 <= number <= rounds.size { number } else { none }
 }
-
-fn rhymes(spelling: Str) -> Text {
-  if vocabulary.find(spelling) is some(word) { return narration.rhymes(word) }
-  "{quoted(spelling)} isn't in the vocabulary, or is spelled another way there.\n"
-}
-
-fn not_on_table(typed: Str) -> Text { "There's no {quoted(typed)} on the table.\n" }
-
-fn quoted(typed: Str) -> Text { "\"{printf.replace_control_chars(typed)}\"" }

@@ -1,9 +1,11 @@
 import ./answers { agreed, cant_take, declined, needs_equal_scores }
 import ./deal { deal }
+import ./narration { ending_prompt }
 import ./tables {
   plain_can_force_win, dishes_of, picked, play, play_swap, quiet_duel, quiet_swap, sample_table,
   split_swaps, swap_of, table_of,
 }
+import ./vocabulary
 
 fn sample() -> Session { Session.new(sample_table(), Rival { level: :waiter }) }
 
@@ -446,10 +448,4 @@ test "`rhymes` shows the vocabulary" {
   expect sitting.respond("rhymes noodle").lines()[..2]
     == ["doodle (d-oodle)     noodle (n-oodle)  poodle (p-oodle)", "strudel (str-oodle)"]
   expect sitting.respond("rhymes orange").starts_with("\"orange\" isn't in the vocabulary")
-}
-
-test "`rhymes` lists every word, even one that never comes to a table" {
-  for word in vocabulary.all_words() {
-    expect rhymes(word.spelling()).contains("{word.spelling()} ({word.sounds()})")
-  }
 }
