@@ -1,4 +1,5 @@
-// One sitting at the table. It turns each line that the player types into lines to print.
+// One sitting at the table, which takes the turns and keeps the rounds for a review or a retry.
+// command.stet reads each line, rival.stet decides for Gaston, and narration.stet words the answer.
 import ./best_play
 import ./command { parse, place_of }
 import ./game { Game, Swap, is_allowed }
@@ -21,35 +22,6 @@ pub type Session {
   claim every at, round in @rounds { round.before.earlier.size == 2 * at }
   claim every round in @rounds { game.has_same_sounds(round.before.menu, @duel.menu) }
 
-// Returns the swap that a line asks for, if it names two words that are on the table.
-spec fn named_swap(duel: Game, line: Str) -> Swap? {
-  :swap(first, second) = parse(line) else return none
-  Swap { first: try place_of(duel, first), second: try place_of(duel, second) }
-}
-
-// A round is the player's swap and then, unless that ends the duel, one reply that's as good as any
-// that the rival can see.
-spec fn is_round(before: Game, swap: Swap, rival: Rival, after: Game) -> Bool {
-  if not is_allowed(before, swap) { return false }
-  halfway = before.after(swap)
-  if game.is_over(halfway) { return after == halfway }
-  any reply: Swap {
-    best_play.is_best_swap(halfway, reply, rival.level.depth) and after == halfway.after(reply)
-  }
-}
-
-// Returns the round that a line goes back to, if it's a retry that's accepted.
-spec fn retried_round(sitting: Session, line: Str) -> Int? {
-  :retry(typed) = parse(line) else return none
-  if game.is_over(sitting.duel) { chosen_round(sitting.rounds, typed) } else { none }
-}
-
-spec fn is_accepted_offer(sitting: Session, line: Str) -> Bool {
-  parse(line) is :offer_draw
-    and not game.is_over(sitting.duel)
-    and is_willing_to_draw(sitting.rival, sitting.duel)
-}
-
 pub fn Session.new(take duel: Game, rival: Rival) -> Session {
   proved require duel.earlier.is_empty()
 
@@ -65,32 +37,30 @@ fn Session.is_duel_over(self) -> Bool {
 pub fn Session.greeting(self) -> Text { narration.greeting(@duel) + narration.prompt(@duel) }
 
 pub fn Session.respond(edit self, line: Str) -> Text {
-  // A line makes just the swap that it names and then one reply, and the round is kept. Or it goes
-  // back to a round just as that was kept, and forgets the later ones. Or it's an offer that ends
-  // the duel as it stands. Any other changes nothing.
+  // The main claim: a line does one of four things to the duel.
   claim if named_swap(old @duel, line) is some(swap) and is_allowed(old @duel, swap) {
+    // It makes the swap that it names and then one reply, and the round is kept.
     is_round(old @duel, swap, @rival, @duel)
       and @rounds == old @rounds + [Round.new(old @duel, swap)]
       and @is_retry == old @is_retry
   } else if retried_round(old self, line) is some(number) {
+    // It goes back to a round just as that was kept, and forgets the later ones.
     @duel == (old @rounds)[number - 1].before
       and @rounds == (old @rounds)[..number - 1]
       and @is_retry
   } else if is_accepted_offer(old self, line) {
+    // It ends the duel as it stands.
     game.is_agreed_draw(old @duel, @duel) and @rounds == old @rounds and @is_retry == old @is_retry
   } else {
+    // It changes nothing.
     @duel == old @duel and @rounds == old @rounds and @is_retry == old @is_retry
   }
 
-  // No line brings a new sound to the table, not even a retry.
-  claim game.has_same_sounds((old @duel).menu, @duel.menu)
-
-  // No line talks the rival out of a win that he sees.
-  claim if @duel.is_draw_agreed and not (old @duel).is_draw_agreed {
-    parse(line) is :offer_draw and not sees_win(@rival, old @duel)
-  }
-
-  // An offer that's declined is blamed on the score just when the scores differ.
+  // These four say more than the main claim. Every line is answered, the rival stays as he is, only
+  // `quit` ends the sitting, and a declined offer is blamed on the score just when scores differ.
+  claim terminates
+  claim @rival == old @rival
+  claim @has_quit == (old @has_quit or parse(line) is :quit)
   claim if parse(line) is :offer_draw and not game.is_over(@duel) {
     result
       == if best_play.lead(old @duel, :player) == 0 {
@@ -100,12 +70,14 @@ pub fn Session.respond(edit self, line: Str) -> Text {
       }
   }
 
-  // No agreement outlives a retry.
+  // These three follow from the main claim, and name harms that no change to it may let in. No line
+  // brings a new sound to the table, no agreement outlives a retry, and no line talks the rival out
+  // of a win that he sees.
+  claim game.has_same_sounds((old @duel).menu, @duel.menu)
   claim if retried_round(old self, line) is not none { not @duel.is_draw_agreed }
-
-  claim terminates
-  claim @rival == old @rival
-  claim @has_quit == (old @has_quit or parse(line) is :quit)
+  claim if @duel.is_draw_agreed and not (old @duel).is_draw_agreed {
+    parse(line) is :offer_draw and not sees_win(@rival, old @duel)
+  }
 
   answer = match parse(line) {
     :swap(_, _) | :list_swaps | :hint | :offer_draw if @is_duel_over() =>
@@ -212,4 +184,35 @@ fn chosen_round(rounds: [Round], typed: Text?) -> Int? {
   }
 
   if 1 <= number <= rounds.size { number } else { none }
+}
+
+// ---- The terms that `respond`'s claims use ----
+
+// Returns the swap that a line asks for, if it names two words that are on the table.
+spec fn named_swap(duel: Game, line: Str) -> Swap? {
+  :swap(first, second) = parse(line) else return none
+  Swap { first: try place_of(duel, first), second: try place_of(duel, second) }
+}
+
+// A round is the player's swap and then, unless that ends the duel, one reply that's as good as any
+// that the rival can see.
+spec fn is_round(before: Game, swap: Swap, rival: Rival, after: Game) -> Bool {
+  if not is_allowed(before, swap) { return false }
+  halfway = before.after(swap)
+  if game.is_over(halfway) { return after == halfway }
+  any reply: Swap {
+    best_play.is_best_swap(halfway, reply, rival.level.depth) and after == halfway.after(reply)
+  }
+}
+
+// Returns the round that a line goes back to, if it's a retry that's accepted.
+spec fn retried_round(sitting: Session, line: Str) -> Int? {
+  :retry(typed) = parse(line) else return none
+  if game.is_over(sitting.duel) { chosen_round(sitting.rounds, typed) } else { none }
+}
+
+spec fn is_accepted_offer(sitting: Session, line: Str) -> Bool {
+  parse(line) is :offer_draw
+    and not game.is_over(sitting.duel)
+    and is_willing_to_draw(sitting.rival, sitting.duel)
 }
