@@ -1,7 +1,7 @@
 // Sets a table by taking the diners' orders, and spoonerizing them until nothing is right.
 import random
 import ./game { Game, Menu, Swap, all_swaps, plate_count, swapped, word_count }
-import ./vocabulary { Word }
+import ./vocabulary { Word, listed_words }
 
 // An order is one style and one food.
 const styles = listed_words("""
@@ -17,18 +17,11 @@ const foods = listed_words("""
   sole soup sprout steak stew stock strudel tart tea toast trout veal wine wing wrap yam
   """)
 
-// Each is innocent alone, but makes an offensive dish after some of the other words.
-const risky_words = listed_words("teen trash scum")
-
 // Some orders can hardly be scrambled, so after this many swaps the diners order again.
 const max_scrambling_swaps = 60
 
 // A table with fewer opening moves than this is too cramped to be fun.
 const min_opening_swaps = 12
-
-fn listed_words(spellings: Str) -> List<Word> {
-  spellings.words().map(spelling => vocabulary.find(spelling) else panic("not in the vocabulary"))
-}
 
 spec fn has_different_endings(words: [Word]) -> Bool {
   every i in 0..words.size {
@@ -65,35 +58,6 @@ pub fn deal(seed: Int) -> Game {
       if is_good_start(duel) { return duel }
     }
   }
-}
-
-// No swaps can put a risky word on this table, since none adds a sound to it.
-pub spec fn stays_polite(start: Menu) -> Bool {
-  every menu: Menu {
-    if game.has_same_sounds(start, menu) {
-      every word in menu { not risky_words.has(word) }
-    }
-  }
-}
-
-// Whether the table has both the opening and the ending of a risky word, on any of its plates.
-pub fn has_risky_sounds(menu: Menu) -> Bool {
-  claim if not result { stays_polite(menu) }
-
-  prove every later: Menu {
-    every place in 0..word_count {
-      if game.has_same_sounds(menu, later) {
-        menu.any(word => word.opening == later[place].opening)
-      }
-    }
-  } by {
-    game.no_opening_is_new(menu, later, place)
-  }
-
-  risky_words.any(risky => {
-    menu.any(word => word.opening == risky.opening)
-      and menu.any(word => word.ending == risky.ending)
-  })
 }
 
 // No two words share an ending. So a dish can only ever match its own order, and no word can be on

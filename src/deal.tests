@@ -69,8 +69,3 @@ test "every ending in the vocabulary can come to the table" {
   endings = Set.of((styles + foods).map(word => word.ending))
   for listed in vocabulary.all_words() { expect endings.has(listed.ending) }
 }
-
-test "about one table in eight has a risky word's sounds" {
-  menus = List.filled_by(1000, seed => deal(seed).menu)
-  expect 100 <= menus.count(menu => has_risky_sounds(menu)) <= 150
-}

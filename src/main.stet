@@ -4,6 +4,7 @@ import io
 import ./deal { deal }
 import ./narration
 import ./rival { Level, Rival }
+import ./screening
 import ./session { Session }
 
 // A word duel: swap opening sounds to turn a rival waiter's dishes into your diners' orders.
@@ -20,11 +21,11 @@ const random_tables = 1_000_000
 
 // It draws afresh after a table that's ruled out, so the rest are all equally likely.
 fn random_table() -> Int {
-  claim 0 <= result < 1_000_000 and deal.stays_polite(deal(result).menu)
+  claim 0 <= result < 1_000_000 and screening.never_has_risky_word(deal(result).menu)
 
   loop {
     seed = Random.below(random_tables)
-    if not deal.has_risky_sounds(deal(seed).menu) { return seed }
+    if not screening.has_risky_sounds(deal(seed).menu) { return seed }
   }
 }
 

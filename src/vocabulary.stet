@@ -55,6 +55,11 @@ pub fn find(spelling: Str) -> Word? {
   none
 }
 
+// Returns the words with these spellings, for a constant. A mistake in one stops the build.
+pub fn listed_words(spellings: Str) -> List<Word> {
+  spellings.words().map(spelling => find(spelling) else panic("not in the vocabulary"))
+}
+
 pub fn Word.is_listed(self) -> Bool { vocabulary.is_word[@ending][@opening] }
 
 // Returns what this word becomes with the other's opening, which may not be a listed word.
