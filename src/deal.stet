@@ -37,8 +37,8 @@ spec fn has_no_capture_in_reach(duel: Game) -> Bool {
   }
 }
 
-// The same seed always gives the same table.
-pub fn deal(seed: Int) -> Game {
+// The same number always gives the same table.
+pub fn deal(table_number: Int) -> Game {
   claim result.earlier.is_empty()
   claim game.has_same_sounds(result.orders, result.menu)
   claim has_different_endings(result.menu)
@@ -46,7 +46,7 @@ pub fn deal(seed: Int) -> Game {
   claim result.legal_swaps().size >= 12
   claim has_no_capture_in_reach(result)
 
-  var rng = random.new(seed)
+  var rng = random.new(table_number)
   loop {
     orders = take_orders(edit rng)
     var menu = orders

@@ -2,8 +2,8 @@ import codec
 import sha256
 import ./tables { dishes_of }
 
-test "a table has the orders' own sounds, with every word wrong" (seed: Int) {
-  duel = deal(seed)
+test "a table has the orders' own sounds, with every word wrong" (table_number: Int) {
+  duel = deal(table_number)
   expect duel.menu.map(word => word.ending) == duel.orders.map(word => word.ending)
   expect duel.menu.map(word => word.opening).sorted()
     == duel.orders.map(word => word.opening).sorted()
@@ -11,21 +11,21 @@ test "a table has the orders' own sounds, with every word wrong" (seed: Int) {
   for place, word in duel.menu { expect word != duel.orders[place] }
 }
 
-test "the player starts, with a dozen swaps to choose from and no capture" (seed: Int) {
-  duel = deal(seed)
+test "the player starts, with a dozen swaps to choose from and no capture" (table_number: Int) {
+  duel = deal(table_number)
   expect duel.to_move() == :player and duel.legal_swaps().size >= 12
   for swap in duel.legal_swaps() {
     for plate in 0..6 { expect not duel.after(swap).is_served(plate) }
   }
 }
 
-test "a seed names a table" {
+test "a number names a table" {
   expect deal(7) == deal(7)
   expect deal(7).orders != deal(8).orders
 }
 
-fn in_words(seed: Int) -> Text {
-  duel = deal(seed)
+fn in_words(table_number: Int) -> Text {
+  duel = deal(table_number)
   "{dishes_of(duel.menu)}\n{dishes_of(duel.orders)}\n"
 }
 
@@ -50,9 +50,9 @@ test "a number gives the dishes and orders that it always has" {
   ]
 }
 
-test "so do 200 numbers from across the range of random tables" {
+test "200 numbers from across the range of random tables give the tables that they always have" {
   var text = ""
-  for seed in 0..1_000_000 by 5000 { text.add(in_words(seed)) }
+  for table_number in 0..1_000_000 by 5000 { text.add(in_words(table_number)) }
   expect codec.hex(sha256.sha256(text))
     == "b8e2377f0efc6c5f27414e3fd43c98edba65118f2ad1329f36f79922616d76ff"
 }

@@ -8,8 +8,8 @@ test "a waiter who's ahead can win by leaving no swap, and one who isn't can't" 
   expect finds_forced_win(duel, :player, 1) == is_won
 }
 
-test "a win is seen just when a plain search sees it, all through a duel" (seed: u16) {
-  var duel = deal(seed), rng = random.new(seed)
+test "a win is seen just when a plain search sees it, all through a duel" (table_number: u16) {
+  var duel = deal(table_number), rng = random.new(table_number)
   while rng.choice(duel.legal_swaps()) is some(swap) {
     for waiter in Waiter.all {
       for depth in 1..=2 {

@@ -11,27 +11,27 @@ import ./session { Session }
 data Options {
   level: Level = :waiter,  // how far ahead Gaston looks: 1, 3 or 5 swaps
   poker_face: Bool,        // Gaston keeps the chain that he has in mind to himself
-  seed: Int?,              // play table number N, and not a random one
+  table_number: Int?,      // play table number N, and not a random one
 }
 
-Options is cli.Cli { level as "--level", seed as "--table N" }
+Options is cli.Cli { level as "--level", table_number as "--table N" }
 
 // A random table gets a short number, so that it's easy to pass on to a friend.
 const random_tables = 1_000_000
 
 // It draws afresh after a table that's ruled out, so the rest are all equally likely.
-fn random_table() -> Int {
+fn random_table_number() -> Int {
   claim 0 <= result < 1_000_000 and screening.never_has_risky_word(deal(result).menu)
 
   loop {
-    seed = Random.below(random_tables)
-    if not screening.has_risky_sounds(deal(seed).menu) { return seed }
+    table_number = Random.below(random_tables)
+    if not screening.has_risky_sounds(deal(table_number).menu) { return table_number }
   }
 }
 
-fn play(seed: Int, rival: Rival) {
-  var sitting = Session.new(deal(seed), rival), input = io.stdin()
-  io.write_stdout(narration.title(seed, rival.level))
+fn play(table_number: Int, rival: Rival) {
+  var sitting = Session.new(deal(table_number), rival), input = io.stdin()
+  io.write_stdout(narration.title(table_number, rival.level))
   io.write_stdout(sitting.greeting())
   while not sitting.has_quit {
     answer = match input.read_line() {
@@ -46,9 +46,10 @@ fn play(seed: Int, rival: Rival) {
 // Returns the exit code, and fails if the input or the output does.
 fn run_command_line(arguments: [Str]) -> u8 {
   // A duel's number is the one that was typed, or else one that was screened.
-  claim before play(seed, _) {
+  claim before play(table_number, _) {
     any cli.parse<Options>(_, _) returned options {
-      options.seed == seed or (options.seed is none and random_table() returned seed)
+      options.table_number == table_number
+        or (options.table_number is none and random_table_number() returned table_number)
     }
   }
 
@@ -58,8 +59,8 @@ fn run_command_line(arguments: [Str]) -> u8 {
     return 0
   }
 
-  seed = options.seed else random_table()
-  play(seed, Rival { level: options.level, is_secretive: options.poker_face })
+  table_number = options.table_number else random_table_number()
+  play(table_number, Rival { level: options.level, has_poker_face: options.poker_face })
   0
 }
 

@@ -109,7 +109,8 @@ test "with a poker face, the rival makes the same swap and hides his chain" with
 
 // ---- Input and output ----
 
-test "it shows the table before it waits, and answers each line as it comes" with scenarios {
+test "the program shows the table before it waits, and answers each line as it comes"
+    with scenarios {
   with_tool(() => {
     process = start_command("--table 1")
     expect becomes_true(1s, () => process.stdout().contains("Round 1 of 20"))
@@ -126,7 +127,7 @@ test "the end of the input is the same as quit" with scenarios {
   })
 }
 
-test "it exits with 1 if its output is closed in the middle of a duel" with scenarios {
+test "the program exits with 1 if its output is closed in the middle of a duel" with scenarios {
   with_tool(() => {
     process = start_command("--table 4")
     expect becomes_true(1s, () => process.stdout().contains("Your swap?"))

@@ -36,8 +36,8 @@ pub const ending_prompt = "What now? (review, retry, or quit)\n"
 
 pub const farewell = "You hang up your apron. Nood gight!\n"
 
-pub fn title(seed: Int, level: Level) -> Text {
-  "THE SPOONERISM WAITERS: table {seed}, against Gaston the {level.name}\n\n"
+pub fn title(table_number: Int, level: Level) -> Text {
+  "THE SPOONERISM WAITERS: table {table_number}, against Gaston the {level.name}\n\n"
 }
 
 pub fn greeting(duel: Game) -> Text { "{help()}\n{status(duel)}" }

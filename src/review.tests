@@ -7,8 +7,8 @@ import ./tables {
 fn round_of(duel: Game, words: Str) -> Round { Round.new(duel, swap_of(duel, words)) }
 
 // Returns a dealt table after these swaps, which the waiters make in turn.
-fn table_after(seed: Int, swaps: Str) -> Game {
-  var duel = deal(seed)
+fn table_after(table_number: Int, swaps: Str) -> Game {
+  var duel = deal(table_number)
   play(edit duel, swaps)
   duel
 }
@@ -39,7 +39,7 @@ test "a swap that draws is open" {
   expect round_of(duel, "dye puck").grade() == :open
 }
 
-// Grades a swap by the ticket's words, with a search that tries every chain.
+// Grades a swap as README.md defines the grades, with a search that tries every chain.
 fn plain_grade(duel: Game, swap: Swap) -> Grade {
   if plain_can_force_win(duel.after(swap), :player, 5) { return :winning }
   if plain_can_force_win(duel.after(swap), :rival, 5) { :losing } else { :open }
@@ -68,12 +68,12 @@ test "grades and slips are those of a plain search, with a dish captured by each
   )
 }
 
-test "so they are in the last two rounds, when closing time cuts the chef's look short" {
+test "grades and slips are those of a plain search when closing time cuts the chef's look short" {
   check_every_swap(quiet_duel(each(36, 38)))
 }
 
 // Waiters who look two swaps ahead both miss wins and walk into losses.
-test "so they are in each round of a dealt duel" {
+test "grades and slips are those of a plain search in each round of a dealt duel" {
   set_time_limit(120s)
   var duel = deal(each(0..4))
   while search.best_chain(duel, 2).first() is some(swap) {

@@ -10,8 +10,8 @@ pub table Level | depth: search.Depth {
   maitre        | 5
 }
 
-// With `is_secretive`, the rival doesn't print the rest of the chain behind each swap.
-pub data Rival { level: Level, is_secretive: Bool = false }
+// With a poker face, he doesn't mutter the rest of the chain behind each swap.
+pub data Rival { level: Level, has_poker_face: Bool = false }
 
 pub type DrawAnswer = accepts | plays_on | needs_equal_scores
 

@@ -56,8 +56,11 @@ fn check_best_chain(start: Game, depth: Depth) {
   expect chain.size == depth or duel.outcome() is not none
 }
 
-test "each swap of a chain is as good as any that a full search finds" (seed: u16, picks: [u8]) {
-  var duel = deal(seed)
+test "each swap of a chain is as good as any that a full search finds" (
+  table_number: u16,
+  picks: [u8],
+) {
+  var duel = deal(table_number)
   for pick in picks {
     swaps = duel.legal_swaps()
     if not swaps.is_empty() { play_swap(edit duel, picked(swaps, pick)) }
@@ -72,8 +75,8 @@ test "each swap of a chain of five is as good as any, with a dish captured by ea
 
 test "looking further ahead wins more duels" {
   var wins = 0, losses = 0
-  for seed in 0..20 {
-    var duel = deal(seed)
+  for table_number in 0..20 {
+    var duel = deal(table_number)
     while best_chain(duel, if duel.to_move() == :rival { 3 } else { 1 }).first() is some(swap) {
       play_swap(edit duel, swap)
     }

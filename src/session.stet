@@ -112,7 +112,7 @@ fn Session.play_round(edit self, first: Str, second: Str) -> Text {
 
   if @duel.refusal(swap) is some(reason) { return narration.refusal(@duel, reason) }
   @rounds.push(Round.new(@duel, swap))
-  own_move = make(edit @duel, swap)
+  own_move = swap_and_narrate(edit @duel, swap)
   rival_move = let_rival_move(edit @duel, @rival)
   "\n{own_move}{rival_move}\n{narration.status(@duel)}"
 }
@@ -121,13 +121,13 @@ fn Session.play_round(edit self, first: Str, second: Str) -> Text {
 fn let_rival_move(edit duel: Game, rival: Rival) -> Text {
   chain = rival.chain_in_mind(duel)
   swap = chain.first() else return ""
-  var text = make(edit duel, swap)
-  if chain.size > 1 and not rival.is_secretive { text.add(narration.mutter(duel, chain[1..])) }
+  var text = swap_and_narrate(edit duel, swap)
+  if chain.size > 1 and not rival.has_poker_face { text.add(narration.mutter(duel, chain[1..])) }
 
   text
 }
 
-fn make(edit duel: Game, swap: Swap) -> Text {
+fn swap_and_narrate(edit duel: Game, swap: Swap) -> Text {
   proved require is_allowed(duel, swap)
 
   text = narration.move(duel, swap)

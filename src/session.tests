@@ -123,9 +123,12 @@ fn follow(edit duel: Game, line: Str, menu_line: Str) {
     == in_play.map(plate => dishes.split_text(", ").list()[plate]).join(", ")
 }
 
-test "the swaps and menus that are printed are those that are played" (seed: u16, picks: [u8]) {
-  var sitting = Session.new(deal(seed), Rival { level: :waiter })
-  var followed = deal(seed)
+test "the swaps and menus that are printed are those that are played" (
+  table_number: u16,
+  picks: [u8],
+) {
+  var sitting = Session.new(deal(table_number), Rival { level: :waiter })
+  var followed = deal(table_number)
   for pick in picks {
     if sitting.is_duel_over() { return }
     lines = sitting.respond(picked_line(followed, pick)).lines()
@@ -174,8 +177,11 @@ fn no_word_refusal(duel: Game, swap: Swap) -> Text? {
   cant_take(named.spelling(), other.spelling())
 }
 
-test "any swap that makes no word is refused by naming its two words" (seed: Int, picks: [u8]) {
-  var sitting = Session.new(deal(seed), Rival { level: :trainee })
+test "any swap that makes no word is refused by naming its two words" (
+  table_number: Int,
+  picks: [u8],
+) {
+  var sitting = Session.new(deal(table_number), Rival { level: :trainee })
   for pick in picks + [0] {  // The first table is tried even if there are no picks.
     if sitting.is_duel_over() { return }
     before = copy sitting
@@ -290,8 +296,8 @@ test "`hint` looks three swaps ahead at every level" {
   expect sitting.respond("hint").lines().count(line => line.contains(" -> ")) == 3
 }
 
-fn sitting_after(seed: Int, rival: Rival, swaps: Str) -> Session {
-  var sitting = Session.new(deal(seed), rival)
+fn sitting_after(table_number: Int, rival: Rival, swaps: Str) -> Session {
+  var sitting = Session.new(deal(table_number), rival)
   for line in split_swaps(swaps) { _ = sitting.respond(line) }
   sitting
 }
@@ -337,14 +343,18 @@ test "a retry names its round, and shows the table as it was then" {
 // This is enough for many duels, even if each lasts until closing time.
 type Picks = List<u8> where it.size <= 200
 
-test "apart from hints, a retry is a fresh sitting with the same swaps" (seed: u16, picks: Picks) {
-  rival = Rival { level: :trainee, is_secretive: seed % 2 == 0 }
-  var sitting = Session.new(deal(seed), rival), kept = List<Text>()
+test "apart from hints, a retry is a fresh sitting with the same swaps" (
+  table_number: u16,
+  picks: Picks,
+) {
+  rival = Rival { level: :trainee, has_poker_face: table_number % 2 == 0 }
+  var sitting = Session.new(deal(table_number), rival), kept = List<Text>()
   for pick in picks {
     if sitting.is_duel_over() {
       kept.truncate(Int(pick) % kept.size)
       _ = sitting.respond("retry {kept.size + 1}")
-      expect sitting == Session { ..sitting_after(seed, rival, kept.join(",")), is_retry: true }
+      expect sitting
+        == Session { ..sitting_after(table_number, rival, kept.join(",")), is_retry: true }
     } else {
       line = picked_line(sitting.duel, pick)
       var first_try = Session { ..sitting, is_retry: false }
@@ -409,9 +419,9 @@ fn check_offer(before: Session) {
   }
 }
 
-test "an offer in any round is answered as a plain search would" (seed: u16, picks: Picks) {
-  rival = Rival { level: each(Level.trainee, Level.waiter), is_secretive: seed % 2 == 0 }
-  var sitting = Session.new(deal(seed), rival)
+test "an offer in any round is answered as a plain search would" (table_number: u16, picks: Picks) {
+  rival = Rival { level: each(Level.trainee, Level.waiter), has_poker_face: table_number % 2 == 0 }
+  var sitting = Session.new(deal(table_number), rival)
   for pick in picks {
     if sitting.is_duel_over() { return }
     check_offer(sitting)
@@ -425,11 +435,11 @@ test "so it is at every level in the last rounds, when closing time cuts Gaston'
 }
 
 test "no line but an offer in a duel is told that a draw needs equal scores" (
-  seed: u16,
+  table_number: u16,
   picks: Picks,
 ) {
   others: List<Str> = ["swaps", "hint", "table", "help", "retry 1", "draw draw", "draw it now"]
-  var sitting = Session.new(deal(seed), Rival { level: :trainee })
+  var sitting = Session.new(deal(table_number), Rival { level: :trainee })
   for pick in picks {
     line = if sitting.is_duel_over() { "draw" } else { picked_line(sitting.duel, pick) }
     expect not sitting.respond(line).contains("equal scores")
