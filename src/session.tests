@@ -2,10 +2,13 @@ import ./answers { agreed, cant_take, declined, needs_equal_scores }
 import ./deal { deal }
 import ./narration { ending_prompt }
 import ./tables {
-  plain_can_force_win, dishes_of, picked, play, play_swap, quiet_duel, quiet_swap, sample_table,
+  dishes_of, picked, plain_can_force_win, play, play_swap, quiet_duel, quiet_swap, sample_table,
   split_swaps, swap_of, table_of,
 }
 import ./vocabulary
+
+// Each picks a swap. There are enough for many duels, even if each lasts until closing time.
+type Picks = List<u8> where it.size <= 200
 
 fn sample() -> Session { Session.new(sample_table(), Rival { level: :waiter }) }
 
@@ -22,13 +25,76 @@ fn sitting_at(duel: Game, rival: Rival) -> Session {
   Session { duel, rival, rounds }
 }
 
-fn with_prompt(answer: Str) -> Text { "{answer}\nYour swap? (two words, or help)\n" }
+fn sitting_after(table_number: Int, rival: Rival, swaps: Str) -> Session {
+  var sitting = Session.new(deal(table_number), rival)
+  for line in split_swaps(swaps) { _ = sitting.respond(line) }
+  sitting
+}
+
+fn lost_sitting() -> Session {
+  sitting_after(29, Rival { level: :waiter }, "lazed bride, saw rack, sack snail")
+}
 
 fn line_for(duel: Game, swap: Swap) -> Text {
   "{duel.menu[swap.first].spelling()} {duel.menu[swap.second].spelling()}"
 }
 
 fn picked_line(duel: Game, pick: u8) -> Text { line_for(duel, picked(duel.legal_swaps(), pick)) }
+
+fn with_prompt(answer: Str) -> Text { "{answer}\nYour swap? (two words, or help)\n" }
+
+// Returns the duel after the player has typed this line, and the rival has replied.
+fn after_round(dishes: Str, line: Str, level: Level) -> Game {
+  var sitting = Session.new(table_of(dishes), Rival { level })
+  _ = sitting.respond(line)
+  expect sitting.duel.earlier.size == 2
+  sitting.duel
+}
+
+// Makes the swap in a line such as "You swap cot hake -> hot cake.", and checks the rest of that
+// line and the menu that's printed below it.
+fn follow(edit duel: Game, line: Str, menu_line: Str) {
+  (before, some(after)) = line.cut_text(" -> ") else panic("not a swap")
+  swap = swap_of(duel, before.words().list().last_items(2).join(" "))
+  in_play = [0, 1, 2, 3, 4, 5].filter(plate => not duel.is_served(plate))
+  play_swap(edit duel, swap)
+  expect after.trim_suffix(".").cut_text(" (").0 == line_for(duel, swap)
+  dishes = dishes_of(duel.menu)
+  expect menu_line.trim().trim_prefix("Menu: ")
+    == in_play.map(plate => dishes.split_text(", ").list()[plate]).join(", ")
+}
+
+// Returns what the player is told about a swap, if it's refused for a result that isn't a word.
+fn no_word_refusal(duel: Game, swap: Swap) -> Text? {
+  if duel.is_served(swap.first / 2) or duel.is_served(swap.second / 2) { return none }
+  (a, b) = (duel.menu[swap.first], duel.menu[swap.second])
+  (named, other) = try [(a, b), (b, a)].first_where(((kept, lent)) => {
+    not vocabulary.Word { opening: lent.opening, ending: kept.ending }.is_listed()
+  })
+
+  cant_take(named.spelling(), other.spelling())
+}
+
+// Offers a draw, and checks the answer by the words of the rules and a search of every chain.
+fn check_offer(before: Session) {
+  duel = before.duel
+  (mine, his) = (duel.score(:player), duel.score(:rival))
+  sees_win = duel.legal_swaps()
+    .all(swap => plain_can_force_win(duel.after(swap), :rival, before.rival.level.depth))
+
+  var sitting = copy before
+  answer = sitting.respond("draw")
+  if mine != his {
+    expect answer == with_prompt(needs_equal_scores) and sitting == before
+  } else if before.rounds.is_empty() or sees_win {
+    expect answer == with_prompt(declined) and sitting == before
+  } else {
+    expect answer == "{agreed(mine)}\nWhat now? (review, retry, or quit)\n"
+    expect sitting.rounds == before.rounds
+  }
+}
+
+// ---- Taking turns ----
 
 test "a swap may be typed in several ways, and the rival answers it" {
   var sitting = sample()
@@ -45,13 +111,46 @@ test "the rival prints a menu for each swap in his chain" {
   expect lines.count(line => line.count(", ") >= 4) == 1 + level.depth
 }
 
-// Returns the duel after the player has typed this line, and the rival has replied.
-fn after_round(dishes: Str, line: Str, level: Level) -> Game {
-  var sitting = Session.new(table_of(dishes), Rival { level })
-  _ = sitting.respond(line)
-  expect sitting.duel.earlier.size == 2
-  sitting.duel
+test "the swaps and menus that are printed are those that are played" (
+  table_number: u16,
+  picks: [u8],
+) {
+  var sitting = Session.new(deal(table_number), Rival { level: :waiter })
+  var followed = deal(table_number)
+  for pick in picks {
+    if sitting.is_duel_over() { return }
+    lines = sitting.respond(picked_line(followed, pick)).lines()
+    for at, line in lines {
+      if line.starts_with(
+        if followed.to_move() == :player { "You swap " } else { "Gaston swaps " }
+      ) {
+        follow(edit followed, line, lines[at + 1])
+      }
+    }
+
+    expect followed == sitting.duel
+
+    // The chain that he mutters can be played from here.
+    var imagined = copy followed
+    for at, line in lines {
+      if line.starts_with("  you: ") or line.starts_with("  Gaston: ") {
+        expect line.starts_with("  you: ") == (imagined.to_move() == :player)
+        follow(edit imagined, line, lines[at + 1])
+      }
+    }
+  }
 }
+
+test "any line gets whole lines back, and leaves it the player's turn" (lines: List<Text>) {
+  var sitting = sample()
+  for line in lines {
+    expect sitting.respond(line).ends_with("\n")
+    if sitting.has_quit or sitting.is_duel_over() { return }
+    expect sitting.duel.to_move() == :player
+  }
+}
+
+// ---- How far each level sees ----
 
 test "the waiter sees a win that the trainee misses" {
   dishes = "bot hake, cold fry, head dean, pied rice, sweet cam, pink ruck"
@@ -86,72 +185,7 @@ test "the maitre puts off a loss that he can't avoid" {
   expect plain_can_force_win(later, :player, 3) and not plain_can_force_win(later, :player, 2)
 }
 
-test "a winning swap ends the duel, with no reply" {
-  var sitting = sample()
-  answer = sitting.respond("bold keen")
-  expect answer.contains("\nService is over. Served: you 2, Gaston 0.\n")
-  expect answer.contains("You win!") and not answer.contains("Gaston swaps")
-  expect sitting.is_duel_over()
-}
-
-test "the kitchen closes after the rival's swap in round 20, and one dish then wins" {
-  duel = quiet_duel(38)
-  var sitting = sitting_at(duel, Rival { level: :maitre })
-  expect sitting.respond("table").starts_with("Round 20 of 20.") and not sitting.is_duel_over()
-
-  lines = sitting.respond(line_for(duel, quiet_swap(duel))).lines()
-  expect lines.count(line => line.starts_with("Gaston swaps")) == 1
-  expect lines.count(line => line.starts_with("  Gaston captures and serves")) == 1
-  expect lines.last_items(3) == [
-    "The kitchen is closing. Served: you 0, Gaston 1.",
-    "Gaston wins. \"Let me sew you to your sheet,\" he purrs.",
-    "What now? (review, retry, or quit)",
-  ]
-  expect sitting.is_duel_over()
-}
-
-// Makes the swap in a line such as "You swap cot hake -> hot cake.", and checks the rest of that
-// line and the menu that's printed below it.
-fn follow(edit duel: Game, line: Str, menu_line: Str) {
-  (before, some(after)) = line.cut_text(" -> ") else panic("not a swap")
-  swap = swap_of(duel, before.words().list().last_items(2).join(" "))
-  in_play = [0, 1, 2, 3, 4, 5].filter(plate => not duel.is_served(plate))
-  play_swap(edit duel, swap)
-  expect after.trim_suffix(".").cut_text(" (").0 == line_for(duel, swap)
-  dishes = dishes_of(duel.menu)
-  expect menu_line.trim().trim_prefix("Menu: ")
-    == in_play.map(plate => dishes.split_text(", ").list()[plate]).join(", ")
-}
-
-test "the swaps and menus that are printed are those that are played" (
-  table_number: u16,
-  picks: [u8],
-) {
-  var sitting = Session.new(deal(table_number), Rival { level: :waiter })
-  var followed = deal(table_number)
-  for pick in picks {
-    if sitting.is_duel_over() { return }
-    lines = sitting.respond(picked_line(followed, pick)).lines()
-    for at, line in lines {
-      if line.starts_with(
-        if followed.to_move() == :player { "You swap " } else { "Gaston swaps " }
-      ) {
-        follow(edit followed, line, lines[at + 1])
-      }
-    }
-
-    expect followed == sitting.duel
-
-    // The chain that he mutters can be played from here.
-    var imagined = copy followed
-    for at, line in lines {
-      if line.starts_with("  you: ") or line.starts_with("  Gaston: ") {
-        expect line.starts_with("  you: ") == (imagined.to_move() == :player)
-        follow(edit imagined, line, lines[at + 1])
-      }
-    }
-  }
-}
+// ---- Refused swaps ----
 
 test "a refused swap is explained, and costs no turn" {
   (line, reason) = each(
@@ -164,17 +198,6 @@ test "a refused swap is explained, and costs no turn" {
   var sitting = sample()
   expect sitting.respond(line) == "{reason}\n{swap_prompt}"
   expect sitting.duel == sample_table()
-}
-
-// Returns what the player is told about a swap, if it's refused for a result that isn't a word.
-fn no_word_refusal(duel: Game, swap: Swap) -> Text? {
-  if duel.is_served(swap.first / 2) or duel.is_served(swap.second / 2) { return none }
-  (a, b) = (duel.menu[swap.first], duel.menu[swap.second])
-  (named, other) = try [(a, b), (b, a)].first_where(((kept, lent)) => {
-    not vocabulary.Word { opening: lent.opening, ending: kept.ending }.is_listed()
-  })
-
-  cant_take(named.spelling(), other.spelling())
 }
 
 test "any swap that makes no word is refused by naming its two words" (
@@ -239,6 +262,32 @@ test "a captured dish, or the duel's end, is told before a result that isn't a w
   expect sitting.respond("sweet buck").starts_with("The duel is over.\n")
 }
 
+// ---- The end of a duel ----
+
+test "a winning swap ends the duel, with no reply" {
+  var sitting = sample()
+  answer = sitting.respond("bold keen")
+  expect answer.contains("\nService is over. Served: you 2, Gaston 0.\n")
+  expect answer.contains("You win!") and not answer.contains("Gaston swaps")
+  expect sitting.is_duel_over()
+}
+
+test "the kitchen closes after the rival's swap in round 20, and one dish then wins" {
+  duel = quiet_duel(38)
+  var sitting = sitting_at(duel, Rival { level: :maitre })
+  expect sitting.respond("table").starts_with("Round 20 of 20.") and not sitting.is_duel_over()
+
+  lines = sitting.respond(line_for(duel, quiet_swap(duel))).lines()
+  expect lines.count(line => line.starts_with("Gaston swaps")) == 1
+  expect lines.count(line => line.starts_with("  Gaston captures and serves")) == 1
+  expect lines.last_items(3) == [
+    "The kitchen is closing. Served: you 0, Gaston 1.",
+    "Gaston wins. \"Let me sew you to your sheet,\" he purrs.",
+    "What now? (review, retry, or quit)",
+  ]
+  expect sitting.is_duel_over()
+}
+
 test "no swap is made, listed or hinted once the duel is over" {
   var sitting = sample()
   _ = sitting.respond("bold keen")
@@ -256,19 +305,25 @@ test "after a duel, other lines are answered as usual, with the other prompt" {
   expect not ended.has_quit
 }
 
-test "any line gets whole lines back, and leaves it the player's turn" (lines: List<Text>) {
-  var sitting = sample()
-  for line in lines {
-    expect sitting.respond(line).ends_with("\n")
-    if sitting.has_quit or sitting.is_duel_over() { return }
-    expect sitting.duel.to_move() == :player
-  }
-}
+// ---- Help and hints ----
 
 test "asking for help of any kind costs no turn" {
   var sitting = sample()
   answer = sitting.respond(each("swaps", "hint", "rhymes cot", "table", "", "help", "a b c"))
   expect answer.ends_with(swap_prompt) and sitting == sample()
+}
+
+test "`help` shows the rules and the commands" {
+  var sitting = sample()
+  answer = sitting.respond("help")
+  expect answer.contains("The first to serve 2 wins") and answer.contains("  rhymes WORD  ")
+}
+
+test "`rhymes` shows the vocabulary" {
+  var sitting = sample()
+  expect sitting.respond("rhymes noodle").lines()[..2]
+    == ["doodle (d-oodle)     noodle (n-oodle)  poodle (p-oodle)", "strudel (str-oodle)"]
+  expect sitting.respond("rhymes orange").starts_with("\"orange\" isn't in the vocabulary")
 }
 
 test "`swaps` lists just the pairs that are accepted, and marks the captures" {
@@ -296,11 +351,13 @@ test "`hint` looks three swaps ahead at every level" {
   expect sitting.respond("hint").lines().count(line => line.contains(" -> ")) == 3
 }
 
-fn sitting_after(table_number: Int, rival: Rival, swaps: Str) -> Session {
-  var sitting = Session.new(deal(table_number), rival)
-  for line in split_swaps(swaps) { _ = sitting.respond(line) }
-  sitting
+test "`hint` looks six swaps ahead in a retry, even from round 1" {
+  var sitting = lost_sitting()
+  _ = sitting.respond("retry 1")
+  expect sitting.respond("hint").lines().count(line => line.contains(" -> ")) == 6
 }
+
+// ---- Reviews ----
 
 test "`review` has nothing to say until a swap is accepted" {
   var sitting = sample()
@@ -314,9 +371,7 @@ test "`review` changes nothing" {
   expect sitting.respond("review").contains("A slip!") and sitting == before
 }
 
-fn lost_sitting() -> Session {
-  sitting_after(29, Rival { level: :waiter }, "lazed bride, saw rack, sack snail")
-}
+// ---- Retries ----
 
 test "a retry is refused while a duel is on, even a retried one" {
   var sitting = each(sample(), lost_sitting())
@@ -340,9 +395,6 @@ test "a retry names its round, and shows the table as it was then" {
     == "Back to round 2.\n{fresh.respond("table")}"
 }
 
-// This is enough for many duels, even if each lasts until closing time.
-type Picks = List<u8> where it.size <= 200
-
 test "apart from hints, a retry is a fresh sitting with the same swaps" (
   table_number: u16,
   picks: Picks,
@@ -364,11 +416,7 @@ test "apart from hints, a retry is a fresh sitting with the same swaps" (
   }
 }
 
-test "`hint` looks six swaps ahead in a retry, even from round 1" {
-  var sitting = lost_sitting()
-  _ = sitting.respond("retry 1")
-  expect sitting.respond("hint").lines().count(line => line.contains(" -> ")) == 6
-}
+// ---- Draws ----
 
 test "a draw is declined in round 1, and that changes nothing" {
   var sitting = sample()
@@ -400,25 +448,6 @@ test "a retry forgets an agreed draw" {
   expect sitting == Session { ..sitting_after(46, sitting.rival, "draw slake"), is_retry: true }
 }
 
-// Offers a draw, and checks the answer by the words of the rules and a search of every chain.
-fn check_offer(before: Session) {
-  duel = before.duel
-  (mine, his) = (duel.score(:player), duel.score(:rival))
-  sees_win = duel.legal_swaps()
-    .all(swap => plain_can_force_win(duel.after(swap), :rival, before.rival.level.depth))
-
-  var sitting = copy before
-  answer = sitting.respond("draw")
-  if mine != his {
-    expect answer == with_prompt(needs_equal_scores) and sitting == before
-  } else if before.rounds.is_empty() or sees_win {
-    expect answer == with_prompt(declined) and sitting == before
-  } else {
-    expect answer == "{agreed(mine)}\nWhat now? (review, retry, or quit)\n"
-    expect sitting.rounds == before.rounds
-  }
-}
-
 test "an offer in any round is answered as a plain search would" (table_number: u16, picks: Picks) {
   rival = Rival { level: each(Level.trainee, Level.waiter), has_poker_face: table_number % 2 == 0 }
   var sitting = Session.new(deal(table_number), rival)
@@ -429,7 +458,7 @@ test "an offer in any round is answered as a plain search would" (table_number: 
   }
 }
 
-test "so it is at every level in the last rounds, when closing time cuts Gaston's look short" {
+test "an offer is answered as a plain search would when closing time cuts Gaston's look short" {
   duel = quiet_duel(each(34, 36, 38))
   check_offer(sitting_at(duel, Rival { level: each(Level.all) }))
 }
@@ -445,17 +474,4 @@ test "no line but an offer in a duel is told that a draw needs equal scores" (
     expect not sitting.respond(line).contains("equal scores")
     expect not sitting.respond(picked(others, pick)).contains("equal scores")
   }
-}
-
-test "`help` shows the rules and the commands" {
-  var sitting = sample()
-  answer = sitting.respond("help")
-  expect answer.contains("The first to serve 2 wins") and answer.contains("  rhymes WORD  ")
-}
-
-test "`rhymes` shows the vocabulary" {
-  var sitting = sample()
-  expect sitting.respond("rhymes noodle").lines()[..2]
-    == ["doodle (d-oodle)     noodle (n-oodle)  poodle (p-oodle)", "strudel (str-oodle)"]
-  expect sitting.respond("rhymes orange").starts_with("\"orange\" isn't in the vocabulary")
 }
