@@ -1,5 +1,10 @@
-// Answers that several tests expect, without the prompt that follows each. They're written out
-// here, and not taken from narration.stet, so that a slip in its wording fails a test.
+// What several tests expect to be told. It's written out here, and not taken from narration.stet,
+// so that a slip in the wording there fails a test.
+
+pub const swap_prompt = "Your swap? (two words, or help)\n"
+pub const ending_prompt = "What now? (review, retry, or quit)\n"
+
+// The answers below leave out their last newline, and the prompt that follows it.
 
 pub fn agreed(dishes_each: Int) -> Text {
   "You agree to stop. Served: you {dishes_each}, Gaston {dishes_each}.\n"

@@ -1,6 +1,6 @@
 // These tests run the real main on a simulated machine.
 import server/scenarios { becomes_true, run_command, start_command }
-import ./answers { agreed, cant_take, declined, needs_equal_scores }
+import ./answers { agreed, cant_take, declined, ending_prompt, needs_equal_scores, swap_prompt }
 import ./tables { split_swaps }
 
 fn with_tool(scene: fn()) { scenarios.run(main, autostart: false, scene) }
@@ -21,9 +21,8 @@ fn Player.answers_to(edit self, lines: [Text]) -> List<Text> {
   @typed.extend(lines)
   run = run_command(@arguments, input: @typed.join("\n") + "\n")
   expect run.exit_code == 0
-  prompt = "\nYour swap? (two words, or help)\n"
-  output = run.stdout.replace("\nWhat now? (review, retry, or quit)\n", prompt)
-  printed = output.split_text(prompt).list()
+  output = run.stdout.replace(ending_prompt, swap_prompt)
+  printed = output.split_text("\n{swap_prompt}").list()
   expect printed.last() == "You hang up your apron. Nood gight!\n"
   answers = printed[1..printed.size - 1]  // The greeting comes first.
   expect answers.size == @typed.size

@@ -32,7 +32,7 @@ const commands = """
   """
 
 pub const swap_prompt = "Your swap? (two words, or help)\n"
-pub const ending_prompt = "What now? (review, retry, or quit)\n"
+const ending_prompt = "What now? (review, retry, or quit)\n"
 
 pub const farewell = "You hang up your apron. Nood gight!\n"
 

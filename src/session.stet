@@ -3,7 +3,7 @@
 import ./best_play
 import ./command { parse, place_of }
 import ./game { Game, Swap, is_allowed }
-import ./narration { swap_prompt }
+import ./narration
 import ./review { Round }
 import ./rival { Level, Rival, is_willing_to_draw, sees_win }
 import ./search
@@ -64,9 +64,9 @@ pub fn Session.respond(edit self, line: Str) -> Text {
   claim if parse(line) is :offer_draw and not game.is_over(@duel) {
     result
       == if best_play.lead(old @duel, :player) == 0 {
-        "Gaston shakes his head. Play on.\n" + swap_prompt
+        "Gaston shakes his head. Play on.\n" + narration.swap_prompt
       } else {
-        "Gaston shakes his head. A draw needs equal scores. Play on.\n" + swap_prompt
+        "Gaston shakes his head. A draw needs equal scores. Play on.\n" + narration.swap_prompt
       }
   }
 

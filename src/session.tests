@@ -1,6 +1,5 @@
-import ./answers { agreed, cant_take, declined, needs_equal_scores }
+import ./answers { agreed, cant_take, declined, ending_prompt, needs_equal_scores, swap_prompt }
 import ./deal { deal }
-import ./narration { ending_prompt }
 import ./tables {
   dishes_of, picked, plain_can_force_win, play, play_swap, quiet_duel, quiet_swap, sample_table,
   split_swaps, swap_of, table_of,
@@ -40,8 +39,6 @@ fn line_for(duel: Game, swap: Swap) -> Text {
 }
 
 fn picked_line(duel: Game, pick: u8) -> Text { line_for(duel, picked(duel.legal_swaps(), pick)) }
-
-fn with_prompt(answer: Str) -> Text { "{answer}\nYour swap? (two words, or help)\n" }
 
 // Returns the duel after the player has typed this line, and the rival has replied.
 fn after_round(dishes: Str, line: Str, level: Level) -> Game {
@@ -85,11 +82,11 @@ fn check_offer(before: Session) {
   var sitting = copy before
   answer = sitting.respond("draw")
   if mine != his {
-    expect answer == with_prompt(needs_equal_scores) and sitting == before
+    expect answer == "{needs_equal_scores}\n{swap_prompt}" and sitting == before
   } else if before.rounds.is_empty() or sees_win {
-    expect answer == with_prompt(declined) and sitting == before
+    expect answer == "{declined}\n{swap_prompt}" and sitting == before
   } else {
-    expect answer == "{agreed(mine)}\nWhat now? (review, retry, or quit)\n"
+    expect answer == "{agreed(mine)}\n{ending_prompt}"
     expect sitting.rounds == before.rounds
   }
 }
@@ -212,7 +209,7 @@ test "any swap that makes no word is refused by naming its two words" (
       for second in 0..game.word_count {
         swap = Swap { first, second }
         expected = no_word_refusal(before.duel, swap) else continue
-        expect sitting.respond(line_for(before.duel, swap)) == with_prompt(expected)
+        expect sitting.respond(line_for(before.duel, swap)) == "{expected}\n{swap_prompt}"
         expect sitting == before
       }
     }
@@ -420,7 +417,7 @@ test "apart from hints, a retry is a fresh sitting with the same swaps" (
 
 test "a draw is declined in round 1, and that changes nothing" {
   var sitting = sample()
-  expect sitting.respond("draw") == with_prompt(declined) and sitting == sample()
+  expect sitting.respond("draw") == "{declined}\n{swap_prompt}" and sitting == sample()
 }
 
 test "a draw is declined while either waiter leads, though Gaston sees no win" {
@@ -432,7 +429,7 @@ test "a draw is declined while either waiter leads, though Gaston sees no win" {
 
   var sitting = sitting_at(duel, Rival { level: :waiter })
   before = copy sitting
-  expect sitting.respond("draw") == with_prompt(needs_equal_scores) and sitting == before
+  expect sitting.respond("draw") == "{needs_equal_scores}\n{swap_prompt}" and sitting == before
 }
 
 test "a draw is agreed even if I could have forced a win" {
