@@ -7,10 +7,23 @@ import re
 import resource
 import subprocess
 
-# A review may take 2 seconds, with room to spare, so the real program gets half of that. It's what
-# `stet test --thorough --scripts` runs. Without `--thorough`, it's a far slower development build.
 program = os.environ["PROGRAM"]
-limit = 8 if b"development" in pathlib.Path(program).read_bytes() else 1
+
+
+def is_development_build():
+    """Whether this is the unoptimized program that `stet test --scripts` makes without --thorough.
+
+    Stet doesn't tell a script which build it has. But only a development build has the runtime's
+    development module, and its panic messages name that file. The game's own text can't match the
+    path by accident, so the optimized build, which --thorough and the gate time, keeps its strict
+    limit. If Stet renames the file, a development build gets the strict limit too, and fails.
+    """
+    return b"machine/development.stet" in pathlib.Path(program).read_bytes()
+
+
+# A review may take 2 seconds, so the real program gets half of that, to leave room to spare. A
+# development build is many times slower, and its limit only catches a gross slowdown.
+limit = 8 if is_development_build() else 1
 
 # The trainee lets losing swaps go unpunished, and those take the longest to review. The last
 # three are the slowest that searches for such duels have found.
