@@ -193,25 +193,6 @@ test "a table that's ruled out is still dealt by its number, and allows the same
 
 // ---- Playing a duel ----
 
-test "table 4 plays as README.md shows" with scenarios {
-  with_tool(() => {
-    shown = """
-      You swap treat swilled -> sweet trilled.
-        Menu: sweet craw, slack tail, trilled chart, hazed snout, reamed brash, dosed blow
-      Gaston swaps hazed brash -> braised hash.
-        Menu: sweet craw, slack tail, trilled chart, braised snout, reamed hash, dosed blow
-        A diner peers at the reamed hash and asks for the manager.
-      He mutters the chain he has in mind:
-        you: craw slack -> slaw crack (sweet slaw for you)
-          sweet slaw, crack tail, trilled chart, braised snout, reamed hash, dosed blow
-        Gaston: crack reamed -> rack creamed (creamed hash for Gaston)
-          rack tail, trilled chart, braised snout, creamed hash, dosed blow
-      """
-    expect run_command("--table 4", input: "treat swilled\n").stdout
-      .contains("\n\n{shown}\n\nRound 2 of 20.")
-  })
-}
-
 test "`swaps` lists the swaps that are allowed now, and marks a capture" with scenarios {
   with_player("--table 7 --poker-face", (edit player) => {
     player.plays("rink stout")
@@ -826,5 +807,61 @@ test "a lead is Gaston's reason to decline even if he sees a win, and in a retry
     expect player.says("retry 2").starts_with("Back to round 2.\n")
     expect player.says("draw") == needs_equal_scores
     expect player.says("retry") == "Finish this duel first."
+  })
+}
+
+// ---- README.md's examples ----
+
+test "table 4 starts as README.md shows" with scenarios {
+  with_player("--table 4", (edit player) => {
+    expect player.says("table").lines() == [
+      "Round 1 of 20. Served: you 0, Gaston 0.",
+      "GASTON'S DISHES                         YOUR DINERS WANT",
+      "  treat craw     (tr-eet kr-aw)     ->  sweet slaw        (sw-eet sl-aw)",
+      "  slack tail     (sl-ack t-ail)     ->  black snail       (bl-ack sn-ail)",
+      "  swilled chart  (sw-illed ch-art)  ->  chilled tart      (ch-illed t-art)",
+      "YOUR DISHES                             HIS DINERS WANT",
+      "  hazed snout    (h-azed sn-out)    ->  braised trout     (br-azed tr-out)",
+      "  reamed brash   (r-eamed br-ash)   ->  creamed hash      (kr-eamed h-ash)",
+      "  dosed blow     (d-oast bl-oh)     ->  roast dough       (r-oast d-oh)",
+    ]
+  })
+}
+
+test "table 4 plays as README.md shows" with scenarios {
+  with_tool(() => {
+    shown = """
+      You swap treat swilled -> sweet trilled.
+        Menu: sweet craw, slack tail, trilled chart, hazed snout, reamed brash, dosed blow
+      Gaston swaps hazed brash -> braised hash.
+        Menu: sweet craw, slack tail, trilled chart, braised snout, reamed hash, dosed blow
+        A diner peers at the reamed hash and asks for the manager.
+      He mutters the chain he has in mind:
+        you: craw slack -> slaw crack (sweet slaw for you)
+          sweet slaw, crack tail, trilled chart, braised snout, reamed hash, dosed blow
+        Gaston: crack reamed -> rack creamed (creamed hash for Gaston)
+          rack tail, trilled chart, braised snout, creamed hash, dosed blow
+      """
+    expect run_command("--table 4", input: "treat swilled\n").stdout
+      .contains("\n\n{shown}\n\nRound 2 of 20.")
+  })
+}
+
+test "table 129 is drawn as README.md shows" with scenarios {
+  with_player("--table 129", (edit player) => {
+    player.plays("fight link")
+    expect player.says("draw") == agreed(0)
+  })
+}
+
+test "table 29 is reviewed as README.md shows" with scenarios {
+  with_player("--table 29", (edit player) => {
+    player.plays(short_loss)
+    expect player.says("review") == review_of([
+      "1. lazed bride: open",
+      "2. saw rack: losing",
+      "  A slip! Better (open): loop cashed, rack smash",
+      "3. sack snail: losing",
+    ])
   })
 }
