@@ -76,7 +76,7 @@ pub fn Round.slip(self) -> Slip? {
   own = @grade()
   if own == :winning { return none }
   allowed = @before.legal_swaps()
-  proof game.one_way_round_is_enough(@before)
+  proof each_grade_is_listed(@before)
 
   winning = allowed.filter(swap => is_winning(@before, swap))
   prove every swap in allowed { winning.has(swap) == (grade_of(@before, swap) == :winning) }
@@ -88,6 +88,18 @@ pub fn Round.slip(self) -> Slip? {
   prove every swap in open { grade_of(@before, swap) == :open }
   prove every swap in allowed { open.has(swap) == (grade_of(@before, swap) == :open) }
   if open.is_empty() { none } else { Slip { grade: :open, swaps: open } }
+}
+
+// Each allowed swap is in `legal_swaps` one way round, and has the same grade there.
+proof fn each_grade_is_listed(duel: Game) {
+  claim every swap: Swap {
+    if is_allowed(duel, swap) {
+      duel.legal_swaps().has(game.in_order(swap))
+        and grade_of(duel, game.in_order(swap)) == grade_of(duel, swap)
+    }
+  }
+
+  game.one_way_round_is_enough(duel)
 }
 
 // Returns the number of the last round that has a slip. The first is round 1.
